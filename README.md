@@ -1,0 +1,3 @@
+# Cereal shelf life estimator
+
+Estimates a cereal's shelf life at room temperature from warm storage trials.
