@@ -1,0 +1,38 @@
+const header = "batch,temperature,day,attribute,value\n"
+
+test "a spreadsheet's export is read, whatever the order and case of its columns" {
+  text = "\u{feff}Value, Day,note,Attribute,Temperature,Batch\r\n"
+    + "7.5, 3.5,soft,Crunch,37.7778,\"A, late\"\r\n,,,,,\r\n"
+  expect read(text) == [
+    Measurement { batch: "A, late", temperature: 37.78, day: 3.5, attribute: :crunch, value: 7.5 },
+  ]
+}
+
+expect read(header) == []
+expect read("") fails ReadError.missing_column(:batch)
+expect read("batch,temperature,attribute,value\n") fails ReadError.missing_column(:day)
+expect read(header + "A,40,7,crunch,7,5") fails csv.ParseError { line: 2, kind: :wrong_cell_count }
+expect read(header + " ,40,7,crunch,7") fails ReadError.bad_cell(2, :batch, _)
+expect read(header + "A,40,7,color,7") fails ReadError.bad_cell(2, :attribute, _)
+
+test "a bad number stops the reading, and its line and column are named" {
+  good = header + "A,40,0,crunch,9\n"
+  cell = each("", "n/a", "NaN", "inf", "-999", "1e31", "1e999")
+  expect read(good + "A,{cell},7,crunch,8") fails ReadError.bad_cell(3, :temperature, _)
+  expect read(good + "A,40,{cell},crunch,8") fails ReadError.bad_cell(3, :day, _)
+  expect read(good + "A,40,7,crunch,{cell}") fails ReadError.bad_cell(3, :value, _)
+}
+
+test "kelvins aren't taken for Celsius" {
+  expect read(header + "A,313.15,7,crunch,8") fails ReadError.bad_cell(2, :temperature, _)
+}
+
+test "any measurement that's written is read back" (
+  temperature: Celsius,
+  day: Amount,
+  attribute: Attribute,
+  value: Amount,
+) {
+  expect read(header + "A,{temperature},{day},{attribute.name},{value}")
+    == [Measurement { batch: "A", temperature, day, attribute, value }]
+}
