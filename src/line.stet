@@ -1,0 +1,60 @@
+// Straight lines fitted by least squares, and where they reach a limit.
+
+import math
+import ./search
+
+// A limit that isn't reached in this many days, which is 100 years, counts as never reached.
+pub const horizon = 36_525.0
+
+// Scatter below this share of the values is rounding, and mustn't decide a significance test.
+const resolution = 1e-9
+
+pub data Point { x: F64, y: F64 }
+
+pub type Line {
+  pub readonly slope: F64,
+  pub readonly squares: F64,  // the sum of squared residuals
+  center: Point,
+  count: F64,
+  x_spread: F64,  // the sum of squared distances from the center, in x
+}
+
+// Measures from the first item, so that the mean of equal numbers is exact.
+fn mean(points: [Point], coordinate: fn(Point) -> F64) -> F64 {
+  first = coordinate(points[0])
+  first + math.sum_of(points, point => coordinate(point) - first) / F64(points.size)
+}
+
+pub fn Line.fit(points: [Point]) -> Line {
+  require points.size > 0
+
+  center = Point { x: mean(points, p => p.x), y: mean(points, p => p.y) }
+  x_spread = math.sum_of(points, p => (p.x - center.x).powi(2))
+  covariation = math.sum_of(points, p => (p.x - center.x) * (p.y - center.y))
+  slope = if x_spread == 0.0 { 0.0 } else { covariation / x_spread }
+  squares = math.sum_of(points, p => (p.y - center.y - slope * (p.x - center.x)).powi(2))
+  rounding = math.sum_of(points, p => (p.y * resolution).powi(2))
+  Line { slope, squares: max(squares, rounding), center, count: F64(points.size), x_spread }
+}
+
+pub fn Line.at(self, x: F64) -> F64 { @center.y + @slope * (x - @center.x) }
+
+// Returns the highest value at `x` of any line whose sum of squares is within `slack` of this
+// one's. That is the usual upper confidence band.
+fn Line.highest_at(self, x: F64, slack: F64) -> F64 {
+  // Points that all have one x allow any slope.
+  if @x_spread == 0.0 { return F64.infinity() }
+  @at(x) + (slack * (1.0 / @count + (x - @center.x).powi(2) / @x_spread)).sqrt()
+}
+
+// Returns the first x from 0 on at which a line within `slack` has risen to `limit`, or infinity if
+// that's beyond the horizon.
+pub fn Line.first_reaches(self, limit: F64, slack: F64) -> F64 {
+  require slack >= 0.0
+
+  if @highest_at(0.0, slack) >= limit { return 0.0 }
+
+  // The band is convex, so if it starts under the limit, it crosses at most once.
+  if @highest_at(horizon, slack) < limit { return F64.infinity() }
+  search.edge(0.0, horizon, x => @highest_at(x, slack) < limit)
+}
