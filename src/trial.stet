@@ -8,7 +8,7 @@ pub table Attribute | rises_with_age: Bool {
   vitamin           | false
 }
 
-type Degrees = Decimal(2)
+pub type Degrees = Decimal(2)
 
 // The range refuses kelvins, which would give far too late a date if they were read as Celsius.
 pub type Celsius = Degrees where -100 <= it <= 200, "must be from -100 to 200 degrees Celsius"

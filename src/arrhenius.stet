@@ -1,0 +1,82 @@
+// Fits staling at every temperature at once, with its rate tied to temperature by the Arrhenius
+// equation:
+//
+//     staleness = start + room rate * acceleration(energy, temperature) * day
+//
+// For a given activation energy, each warm day is worth a known number of room days, and the rest
+// is a straight line. So only the energy has to be searched for.
+
+import math
+import ./line { Line, Point }
+import ./search
+import ./significance { Scatter }
+import ./trial { Amount, Celsius }
+
+const gas_constant = 0.008314462618  // kJ/(mol K)
+
+// Activation energies are in kJ/mol, and reactions in food are well below this one. Holding a fit
+// to it can only shorten a shelf life that's extrapolated to a cooler room.
+pub const max_energy = 300.0
+
+// A measurement on a scale where aging is a straight rise.
+pub data Sample { temperature: Celsius, day: Amount, staleness: F64 }
+
+// Returns the temperatures at which boxes were stored, in order. A box that was measured on day 0
+// was never stored, so its temperature doesn't count.
+pub fn storage_temperatures(samples: [Sample]) -> List<Celsius> {
+  Set.of(samples.filter(sample => sample.day > 0.0).map(sample => sample.temperature))
+    .keys()
+    .sorted()
+}
+
+fn kelvins(temperature: Celsius) -> F64 { F64(temperature) + 273.15 }
+
+// Returns how many days in the room age a box as much as one day at `temperature`.
+fn acceleration(energy: F64, temperature: Celsius, room: Celsius) -> F64 {
+  (energy / gas_constant * (1.0 / kelvins(room) - 1.0 / kelvins(temperature))).exp()
+}
+
+fn line_for(samples: [Sample], room: Celsius, energy: F64) -> Line {
+  Line.fit(samples.map(sample => Point {
+    x: sample.day * acceleration(energy, sample.temperature, room),
+    y: sample.staleness,
+  }))
+}
+
+// Returns how many of the start, the rate and the energy these samples are able to pin down.
+fn parameter_count(samples: [Sample]) -> Int {
+  stored = Set.of(samples.filter(s => s.day > 0.0).map(s => (s.temperature, s.day.bits())))
+  conditions = stored.size + (if samples.any(s => s.day == 0.0) { 1 } else { 0 })
+  min(conditions, min(storage_temperatures(samples).size + 1, 3))
+}
+
+pub type Fit {
+  samples: List<Sample>,
+  room: Celsius,
+  pub readonly energy: F64,
+  pub readonly line: Line,  // staleness against days in the room
+  pub readonly scatter: Scatter,
+}
+
+// Assumes that heat doesn't slow staling. Otherwise an attribute that doesn't change in any oven
+// could be changing at any speed in the room.
+pub fn fit(samples: [Sample], room: Celsius) -> Fit {
+  require samples.size > 0
+
+  energy = search.lowest(0.0, max_energy, tried => line_for(samples, room, tried).squares)
+  best = line_for(samples, room, energy)
+  scatter = Scatter { squares: best.squares, freedom: samples.size - parameter_count(samples) }
+  Fit { samples, room, energy, line: best, scatter }
+}
+
+// Returns the rise per day that the Arrhenius equation gives.
+pub fn Fit.rate_at(self, temperature: Celsius) -> F64 {
+  @line.slope * acceleration(@energy, temperature, @room)
+}
+
+// Returns the rise per day from the fitted start, by one storage temperature's samples alone.
+pub fn Fit.measured_rate_at(self, temperature: Celsius) -> F64 {
+  stored = @samples.filter(sample => sample.temperature == temperature)
+  start = @line.at(0.0)
+  math.sum_of(stored, s => s.day * (s.staleness - start)) / math.sum_of(stored, s => s.day * s.day)
+}
