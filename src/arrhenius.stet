@@ -18,6 +18,12 @@ const gas_constant = 0.008314462618  // kJ/(mol K)
 // to it can only shorten a shelf life that's extrapolated to a cooler room.
 pub const max_energy = 300.0
 
+// The chance that the true shelf life is shorter than the cautious one.
+const risk = 0.05
+
+// This is strict, so that the noise in a stable attribute seldom costs a trial its date.
+const slowing_level = 0.001
+
 // A measurement on a scale where aging is a straight rise.
 pub data Sample { temperature: Celsius, day: Amount, staleness: F64 }
 
@@ -79,4 +85,57 @@ pub fn Fit.measured_rate_at(self, temperature: Celsius) -> F64 {
   stored = @samples.filter(sample => sample.temperature == temperature)
   start = @line.at(0.0)
   math.sum_of(stored, s => s.day * (s.staleness - start)) / math.sum_of(stored, s => s.day * s.day)
+}
+
+// Returns the days in the room until the best fit reaches `limit`, or infinity if it never does.
+pub fn Fit.likeliest_days(self, limit: F64) -> F64 { @line.first_reaches(limit, 0.0) }
+
+// Returns the lower confidence bound on those days, by profile likelihood: the soonest that `limit`
+// is reached by any start, rate and energy that fit the samples nearly as well as the best.
+pub fn Fit.cautious_days(self, limit: F64) -> F64 {
+  require @scatter.freedom > 0
+
+  // Only one side of the interval is a risk.
+  tolerated = significance.tolerated_squares(@scatter, 2.0 * risk)
+  (low, high) = @plausible_energies(tolerated)
+  worst = search.lowest(low, high, energy => @soonest_days(energy, limit, tolerated))
+  min(@soonest_days(worst, limit, tolerated), @soonest_days(@energy, limit, tolerated))
+}
+
+// Returns the lowest and highest energies whose lines have a tolerated sum of squares.
+fn Fit.plausible_energies(self, tolerated: F64) -> (F64, F64) {
+  // They may lie in several stretches, or all between two steps of the grid.
+  var low = @energy, high = @energy
+  for energy in search.grid(0.0, max_energy) {
+    if @is_plausible(energy, tolerated) {
+      low = min(low, energy)
+      high = max(high, energy)
+    }
+  }
+
+  (
+    search.edge(low, 0.0, energy => @is_plausible(energy, tolerated)),
+    search.edge(high, max_energy, energy => @is_plausible(energy, tolerated)),
+  )
+}
+
+fn Fit.is_plausible(self, energy: F64, tolerated: F64) -> Bool {
+  line_for(@samples, @room, energy).squares <= tolerated
+}
+
+fn Fit.soonest_days(self, energy: F64, limit: F64, tolerated: F64) -> F64 {
+  tried = line_for(@samples, @room, energy)
+  if tried.squares > tolerated { return F64.infinity() }
+  tried.first_reaches(limit, tolerated - tried.squares)
+}
+
+// Returns whether the samples clearly stale more slowly in the heat, against what `fit` assumes.
+// The room could then be worse than any oven.
+pub fn Fit.is_slowed_by_heat(self) -> Bool {
+  require @scatter.freedom > 0
+
+  energy = search.lowest(-max_energy, 0.0, tried => line_for(@samples, @room, tried).squares)
+  inverted = line_for(@samples, @room, energy)
+  scatter = Scatter { squares: inverted.squares, freedom: @scatter.freedom }
+  inverted.slope > 0.0 and @scatter.squares > significance.tolerated_squares(scatter, slowing_level)
 }

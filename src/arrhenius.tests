@@ -33,3 +33,52 @@ test "thin data pins down fewer parameters" {
   expect parameter_count(Recipe { temperatures: [35] }.samples()) == 2
   expect parameter_count(Recipe { days: [0.0] }.samples()) == 1
 }
+
+test "exact measurements leave nothing to be cautious about" {
+  found = fit(Recipe {}.samples(), 25)
+  expect found.likeliest_days(4.0).is_near(300.0, 1e-3)
+  expect 299.999 < found.cautious_days(4.0) <= 300.0
+}
+
+test "the true shelf life is under the cautious one in about one trial in twenty" {
+  set_time_limit(120s)
+  noise = each(0.05, 0.5)
+  var too_late = 0
+  for seed in 0..600 {
+    found = fit(Recipe { noise, seed: u64(seed) }.samples(), 25)
+    cautious = found.cautious_days(4.0)
+    expect cautious < found.likeliest_days(4.0)
+    if cautious > 300.0 { too_late += 1 }
+  }
+
+  // 30 are expected, with a standard deviation of 5.3.
+  expect 17 <= too_late <= 43
+}
+
+test "an attribute that doesn't change gets no credit for the heat" {
+  samples = Recipe { rate: 0.0, noise: 0.1 }.samples()
+  days = fit(samples, 25).cautious_days(2.0)
+  expect 56.0 < days < line.horizon
+  expect days.is_near(fit(samples, 5).cautious_days(2.0), 1e-6)
+}
+
+test "only clear staling counts as slowed by heat" {
+  expect fit(Recipe { energy: -40.0, noise: 0.01 }.samples(), 25).is_slowed_by_heat()
+  expect not fit(Recipe { energy: -40.0, rate: -0.01 }.samples(), 25).is_slowed_by_heat()
+  expect not fit(Recipe { energy: 0.0 }.samples(), 25).is_slowed_by_heat()
+  expect not fit(Recipe { noise: 0.1 }.samples(), 25).is_slowed_by_heat()
+  for seed in 0..50 {
+    stable = Recipe { rate: 0.0, noise: 0.1, seed: u64(seed) }
+    expect not fit(stable.samples(), 25).is_slowed_by_heat()
+  }
+}
+
+test "any samples give a cautious life from zero to the likeliest" (
+  rows: [(Celsius, Amount, Amount); 5],
+  room: Celsius,
+  limit: Amount,
+) {
+  samples = rows.map(((temperature, day, staleness)) => Sample { temperature, day, staleness })
+  found = fit(samples, room)
+  expect 0.0 <= found.cautious_days(limit) <= found.likeliest_days(limit)
+}
