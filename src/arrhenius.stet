@@ -57,7 +57,7 @@ fn parameter_count(samples: [Sample]) -> Int {
 }
 
 pub type Fit {
-  samples: List<Sample>,
+  pub readonly samples: List<Sample>,
   room: Celsius,
   pub readonly energy: F64,
   pub readonly line: Line,  // staleness against days in the room

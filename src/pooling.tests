@@ -1,0 +1,36 @@
+import ./ovens { Recipe }
+
+fn compared(recipes: [Recipe]) -> Comparison {
+  compare(recipes.map(recipe => Batch { name: "{recipe.seed}", samples: recipe.samples() }), 25)
+}
+
+test "equal batches are pooled, even with no noise to compare them by" {
+  noise = each(0.0, 0.1)
+  comparison = compared([Recipe { noise }, Recipe { noise }])
+  expect comparison.finding is :alike(_)
+  expect comparison.groups is [group] and group.batch is none and group.fit.samples.size == 30
+}
+
+test "a batch with its own start, rate or energy isn't pooled" {
+  odd = each(Recipe { start: 1.3 }, Recipe { rate: 0.012 }, Recipe { rate: 0.0145, energy: 70.0 })
+  comparison = compared([Recipe { noise: 0.1 }, Recipe { ..odd, noise: 0.1, seed: 2 }])
+  expect comparison.finding is :different(_)
+  expect comparison.groups.filter_map(group => group.batch) == ["1", "2"]
+}
+
+test "batches of one recipe are kept apart in about one trial in four" {
+  var kept_apart = 0
+  for run in 0..400 {
+    recipes = [0, 1, 2].map(batch => Recipe { noise: 0.1, seed: u64(3 * run + batch) })
+    if compared(recipes).finding is :different(_) { kept_apart += 1 }
+  }
+
+  // 100 are expected, with a standard deviation of 8.7.
+  expect 78 <= kept_apart <= 122
+}
+
+test "batches that can't be compared aren't pooled" {
+  expect compared([Recipe {}]).finding == :untested
+  comparison = compared([Recipe { days: [28.0] }, Recipe { days: [28.0] }])
+  expect comparison.finding == :untested and comparison.groups.size == 2
+}
