@@ -2,7 +2,8 @@
 
 import random
 import ./arrhenius { Sample }
-import ./trial { Amount, Celsius }
+import ./shape { Shape }
+import ./trial { Amount, Attribute, Celsius, Measurement }
 
 pub data Recipe {
   start: F64 = 1.0,
@@ -29,4 +30,20 @@ pub fn Recipe.samples(self) -> List<Sample> {
   }
 
   samples
+}
+
+// For an exponential change, the recipe's start, rate and noise are those of the value's logarithm.
+pub fn Recipe.readings(
+  self,
+  attribute: Attribute,
+  change: Shape = :straight,
+  batch: Str = "A",
+) -> List<Measurement> {
+  @samples().map(sample => Measurement {
+    batch,
+    temperature: sample.temperature,
+    day: sample.day,
+    attribute,
+    value: if change is :exponential { sample.staleness.exp() } else { sample.staleness },
+  })
 }

@@ -1,0 +1,39 @@
+import ./ovens { Recipe }
+
+fn shapes(readings: [Measurement]) -> List<Shape> {
+  plausible_models(readings, readings[0].attribute, 25).map(model => model.scale.shape)
+}
+
+test "a clear change gets its own shape, rising or falling, in any unit" {
+  change = each(Shape.all)
+  unit = each(1e-6, 1.0, 1e6)
+  rising = Recipe { rate: 0.002, noise: 0.03 }.readings(:rancidity, change)
+  falling = Recipe { start: 3.0, rate: -0.002, noise: 0.03 }.readings(:vitamin, change)
+  readings = each(rising, falling).map(row => Measurement { ..row, value: row.value * unit })
+  expect shapes(readings) == [change]
+}
+
+test "a slight change leaves both shapes open" {
+  slight = Recipe { start: 100.0, rate: -0.005, noise: 1.0 }
+  expect shapes(slight.readings(:vitamin)) == [:straight, :exponential]
+}
+
+test "batches that start far apart don't hide the shape" {
+  low = Recipe { rate: 0.001, noise: 0.01 }
+  high = Recipe { ..low, start: 9.0, seed: 2 }
+  expect shapes(low.readings(:rancidity) + high.readings(:rancidity, batch: "B")) == [:straight]
+}
+
+test "a reading of zero doesn't rule out exponential growth" {
+  var readings = Recipe { start: -2.0, rate: 0.004, noise: 0.03 }.readings(:rancidity, :exponential)
+  readings[0].value = 0.0
+  expect shapes(readings) == [:exponential]
+}
+
+expect shapes(Recipe { start: 0.0 }.readings(:rancidity)) == [:straight]
+expect shapes(Recipe { start: 0.0, rate: 0.0 }.readings(:rancidity)) == [:straight]
+
+test "staleness rises as crunch and vitamin fall and as rancidity rises" (scale: Scale) {
+  expect (scale.staleness(3.0) > scale.staleness(2.0)) == (scale.attribute is :rancidity)
+  expect scale.value(scale.staleness(3.0)).is_near(3.0, 1e-12)
+}
