@@ -1,0 +1,129 @@
+// Works out how long one attribute stays within its limit.
+
+import ./arrhenius
+import ./line
+import ./pooling { Finding, Group }
+import ./shape { Model, Scale }
+import ./trial { Amount, Attribute, Celsius, Measurement }
+
+const min_temperatures = 3
+
+pub type Limit = Amount where it > 0.0, "must be above zero"
+
+// Days in the room until a limit is reached, or infinity if it never is.
+pub type Days = F64 where 0.0 <= it <= line.horizon or it == F64.infinity()
+
+pub data Life { group: Group, likeliest: Days, cautious: Days }
+
+pub data Assessment {
+  scale: Scale,
+  limit: Limit,
+  is_shape_clear: Bool,  // if not, this is the shape that gave the shorter life
+  finding: Finding,
+  lives: List<Life>,
+} where lives.size > 0
+
+// Why an attribute's measurements can't support a date. A batch is named if it had to stand alone.
+pub data Refusal { attribute: Attribute, batch: Text? = none, reason: Reason }
+
+pub type Reason = too_few_temperatures(Int) | too_few_measurements | slowed_by_heat
+
+pub fn Assessment.worst(self) -> read Life {
+  claim every life in @lives { result.cautious <= life.cautious }
+  claim any life in @lives { identical(life, result) }
+
+  @lives.min_by(life => life.cautious) else panic("an assessment has a life")
+}
+
+spec fn is_stored(measurement: Measurement, attribute: Attribute) -> Bool {
+  measurement.attribute == attribute and measurement.day > 0.0
+}
+
+pub spec fn has_three_temperatures(measurements: [Measurement], attribute: Attribute) -> Bool {
+  any a in measurements {
+    any b in measurements {
+      any c in measurements {
+        is_stored(a, attribute)
+          and is_stored(b, attribute)
+          and is_stored(c, attribute)
+          and a.temperature != b.temperature
+          and a.temperature != c.temperature
+          and b.temperature != c.temperature
+      }
+    }
+  }
+}
+
+fn storage_temperatures(measurements: [Measurement], attribute: Attribute) -> List<Celsius> {
+  claim every at in 0..result.size {
+    every earlier in 0..at { result[earlier] != result[at] }
+  }
+
+  claim every temperature in result {
+    any row in measurements { is_stored(row, attribute) and row.temperature == temperature }
+  }
+
+  var temperatures = Set<Celsius>()
+  for row in measurements {
+    if row.attribute == attribute and row.day > 0.0 { temperatures.add(row.temperature) }
+  }
+
+  temperatures.keys()
+}
+
+pub fn assess(
+  measurements: [Measurement],
+  attribute: Attribute,
+  limit: Limit,
+  room: Celsius,
+) -> Assessment {
+  claim if succeeds { has_three_temperatures(measurements, attribute) }
+  claim if succeeds {
+    result.scale.attribute == attribute and result.limit == limit
+  }
+
+  temperatures = storage_temperatures(measurements, attribute)
+  if temperatures.size < min_temperatures {
+    fail Refusal { attribute, reason: :too_few_temperatures(temperatures.size) }
+  }
+
+  prove temperatures[0] != temperatures[1]
+    and temperatures[0] != temperatures[2]
+    and temperatures[1] != temperatures[2]
+  readings = measurements.filter(measurement => measurement.attribute == attribute)
+
+  // Shapes that can't be told apart in the trial may still part ways far beyond it.
+  models = shape.plausible_models(readings, attribute, room)
+  candidates = models.map(model => assess_model(model, limit, is_shape_clear: models.size == 1))
+  candidates.min_by(candidate => candidate.worst().cautious) else panic("some shape is plausible")
+}
+
+fn assess_model(model: Model, limit: Limit, is_shape_clear: Bool) -> Assessment {
+  // No batch is left out.
+  claim if succeeds {
+    identical(result.lives.map(life => life.group), model.comparison.groups)
+  }
+
+  stale = model.scale.staleness(limit)
+  lives = model.comparison.groups.map(group => {
+    if objection(group.fit) is some(reason) {
+      fail Refusal { attribute: model.scale.attribute, batch: group.batch, reason }
+    }
+
+    Life {
+      group,
+      likeliest: group.fit.likeliest_days(stale),
+      cautious: group.fit.cautious_days(stale),
+    }
+  })
+
+  Assessment { scale: model.scale, limit, is_shape_clear, finding: model.comparison.finding, lives }
+}
+
+// Returns why a fit can't be extrapolated, if it can't.
+fn objection(fit: arrhenius.Fit) -> Reason? {
+  temperatures = arrhenius.storage_temperatures(fit.samples).size
+  if temperatures < min_temperatures { return :too_few_temperatures(temperatures) }
+  if fit.scatter.freedom <= 0 { return :too_few_measurements }
+  if fit.is_slowed_by_heat() { :slowed_by_heat } else { none }
+}

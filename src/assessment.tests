@@ -1,0 +1,126 @@
+import ./ovens { Recipe }
+
+// Rancidity reaches 4 after 300 days in the room.
+const usual = Recipe { noise: 0.05 }
+
+fn assessed(readings: [Measurement], limit: Limit = 4.0) -> Assessment {
+  assess(readings, :rancidity, limit, 25)
+}
+
+fn batch(name: Str, recipe: Recipe) -> List<Measurement> {
+  recipe.readings(:rancidity, batch: name)
+}
+
+test "the worst batch decides, however many good ones there are" {
+  good = ["A", "B", "C", "D"].flat_map(name => batch(name, usual))
+  bad = batch("E", Recipe { ..usual, rate: 0.015 })
+  found = assessed(each(good + bad, bad + good))
+  expect found.finding is :different(_) and found.lives.size == 5
+  expect found.worst().group.batch == "E"
+  expect found.worst().cautious == assessed(bad).worst().cautious
+  expect 190.0 < found.worst().cautious < 200.0
+}
+
+test "pooling like batches tightens the bound" {
+  pooled = assessed(batch("A", usual) + batch("B", usual))
+  expect pooled.finding is :alike(_)
+  expect pooled.worst().cautious > assessed(batch("A", usual)).worst().cautious
+}
+
+test "two temperatures aren't enough, with a third on day 0 or for another attribute" {
+  two = batch("A", Recipe { ..usual, temperatures: [35, 45] })
+  fresh = batch("A", Recipe { ..usual, temperatures: [20], days: [0.0] })
+  expect assessed(two + fresh + usual.readings(:crunch)) fails Refusal {
+    attribute: :rancidity,
+    batch: none,
+    reason: :too_few_temperatures(2),
+  }
+
+  expect assessed([]) fails Refusal { reason: :too_few_temperatures(0), .. }
+}
+
+test "a batch needs three temperatures of its own only if it differs" {
+  thin = Recipe { ..usual, temperatures: [35, 45] }
+  expect assessed(batch("A", usual) + batch("B", thin)).finding is :alike(_)
+  expect assessed(batch("A", usual) + batch("B", Recipe { ..thin, rate: 0.02 })) fails Refusal {
+    batch: some("B"),
+    reason: :too_few_temperatures(2),
+    ..,
+  }
+}
+
+test "three measurements fit exactly, so they can't show how far to trust them" {
+  expect assessed(batch("A", Recipe { ..usual, days: [28.0] })) fails Refusal {
+    reason: :too_few_measurements,
+    ..,
+  }
+}
+
+test "staling that heat slows isn't extrapolated" {
+  expect assessed(batch("A", Recipe { ..usual, rate: 0.1, energy: -40.0 })) fails Refusal {
+    reason: :slowed_by_heat,
+    ..,
+  }
+}
+
+test "when both shapes fit, the one that reaches the limit sooner is used" {
+  slight = Recipe { start: 100.0, rate: 0.005, noise: 1.0 }
+  rising = assessed(batch("A", slight), 150.0)
+  expect rising.scale.shape == :exponential and not rising.is_shape_clear
+  falling = assess(Recipe { ..slight, rate: -0.005 }.readings(:vitamin), :vitamin, 50.0, 25)
+  expect falling.scale.shape == :straight and not falling.is_shape_clear
+}
+
+test "an exponential loss reaches half its start after its half-life" {
+  readings = Recipe { start: 100.0.ln(), rate: -0.002 }.readings(:vitamin, :exponential)
+  expect assess(readings, :vitamin, 50.0, 25).worst().cautious.is_near(2.0.ln() / 0.002, 1e-3)
+}
+
+test "a cereal that starts past its limit has no life" {
+  expect assessed(batch("A", usual), 0.5).worst().cautious == 0.0
+}
+
+test "with shape and pooling to choose too, the life is seldom too long" {
+  set_time_limit(120s)
+  change = each(shape.Shape.all)
+  rate = each(-0.002, -0.0002, 0.0002, 0.002)
+  attribute = if rate > 0.0 { Attribute.rancidity } else { Attribute.vitamin }
+  end = 3.0 + 1000.0 * rate
+  limit = if change is :exponential { end.exp() } else { end }
+  var lives = List<F64>()
+  for run in 0..200 {
+    readings = [0, 1].flat_map(at => {
+      Recipe { start: 3.0, rate, noise: 0.03, seed: u64(2 * run + at) }.readings(
+        attribute,
+        change,
+        "{at}",
+      )
+    })
+
+    lives.push(assess(readings, attribute, limit, 25).worst().cautious)
+  }
+
+  // One in twenty would be 10, with a standard deviation of 3.1.
+  expect lives.count(days => days > 1000.0) <= 17
+
+  // Nor is it uselessly short. Even the hottest oven takes 52 days to reach the limit.
+  expect lives.all(days => days > 52.0)
+
+  // A slow change fixes the energy only to about 16 kJ/mol, which over 30 degrees should cost a
+  // factor of 2.7. A change that's ten times as fast should cost a factor of 1.1.
+  expect lives.sum() / 200.0 > if rate.abs() < 0.001 { 330.0 } else { 850.0 }
+}
+
+test "any readings are assessed or refused" (
+  rows: [(Bool, Celsius, Amount, Amount); 9],
+  attribute: Attribute,
+  limit: Limit,
+  room: Celsius,
+) {
+  readings = rows.map(((is_first, temperature, day, value)) => {
+    Measurement { batch: "{is_first}", temperature, day, attribute, value }
+  })
+
+  found = assess(readings, attribute, limit, room) catch _ { return }
+  expect found.lives.all(life => life.cautious <= life.likeliest)
+}
