@@ -1,0 +1,72 @@
+// Sets the shelf life by whichever attribute reaches its limit first.
+
+import ./assessment { Assessment, Days, Limit, Refusal }
+import ./trial { Attribute, Celsius, Measurement }
+
+pub data Limits { crunch: Limit, rancidity: Limit, vitamin: Limit }
+
+fn Limits.on(self, attribute: Attribute) -> Limit {
+  match attribute {
+    :crunch => @crunch
+    :rancidity => @rancidity
+    :vitamin => @vitamin
+  }
+}
+
+pub data ShelfLife { days: Int, limiting: Assessment, assessments: List<Assessment> }
+
+pub type NoDate = refused(List<Refusal>) | no_limit_reached
+
+spec fn ShelfLife.covers(self, attribute: Attribute, limit: Limit) -> Bool {
+  any found in @assessments { found.scale.attribute == attribute and found.limit == limit }
+}
+
+// Returns none for a limit that's never reached.
+pub fn whole_days(days: Days) -> Int? {
+  claim (result is none) == (days == F64.infinity())
+  claim if result is some(whole) { whole >= 0 and F64(whole) <= days < F64(whole) + 1.0 }
+
+  days.to_int()
+}
+
+pub fn estimate(measurements: [Measurement], limits: Limits, room: Celsius) -> ShelfLife {
+  // There's no date without three storage temperatures for every attribute.
+  claim if succeeds {
+    every attribute: Attribute { assessment.has_three_temperatures(measurements, attribute) }
+  }
+
+  // Every attribute is assessed, against its own limit.
+  claim if succeeds {
+    result.covers(:crunch, limits.crunch)
+      and result.covers(:rancidity, limits.rancidity)
+      and result.covers(:vitamin, limits.vitamin)
+  }
+
+  // No attribute of any batch runs out before the date.
+  claim if succeeds {
+    every found in result.assessments {
+      every life in found.lives { F64(result.days) <= life.cautious }
+    }
+  }
+
+  // The attribute that's named runs out before the day after.
+  claim if succeeds {
+    result.limiting.worst().cautious < F64(result.days) + 1.0
+      and any found in result.assessments { identical(found, result.limiting) }
+  }
+
+  var assessments = List<Assessment>(), refusals = List<Refusal>()
+  for attribute in Attribute.all {
+    found = assessment.assess(measurements, attribute, limits.on(attribute), room) catch refusal {
+      refusals.push(refusal)
+      continue
+    }
+
+    assessments.push(found)
+  }
+
+  if not refusals.is_empty() { fail NoDate.refused(refusals) }
+  limiting = assessments.min_by(found => found.worst().cautious) else panic("none was refused")
+  days = whole_days(limiting.worst().cautious) else fail NoDate.no_limit_reached
+  ShelfLife { days, limiting, assessments }
+}

@@ -1,0 +1,55 @@
+import ./ovens { Recipe }
+
+const tight = Limits { crunch: 99.0, rancidity: 2.0, vitamin: 199.0 }
+
+// An exact trial in which the attributes reach their limits after these many days in the room.
+fn lasting(crunch: F64, rancidity: F64, vitamin: F64) -> List<Measurement> {
+  Recipe { start: 100.0, rate: -1.0 / crunch }.readings(:crunch)
+    + Recipe { start: 1.0, rate: 1.0 / rancidity }.readings(:rancidity)
+    + Recipe { start: 200.0, rate: -1.0 / vitamin }.readings(:vitamin)
+}
+
+fn outcome(measurements: [Measurement], room: Celsius = 25) -> (Int, Attribute) {
+  life = estimate(measurements, tight, room)
+  (life.days, life.limiting.scale.attribute)
+}
+
+expect whole_days(0.999) == 0
+expect whole_days(200.0) == 200
+expect whole_days(200.0.nextafter(0.0)) == 199
+
+test "the earliest limit sets the date, rounded down" (crunch: u8, rancidity: u8, vitamin: u8) {
+  first = min(crunch, min(rancidity, vitamin))
+  limiting: Attribute = if vitamin == first {
+    :vitamin
+  } else if rancidity == first {
+    :rancidity
+  } else {
+    :crunch
+  }
+
+  measurements = lasting(F64(crunch) + 20.9, F64(rancidity) + 20.8, F64(vitamin) + 20.7)
+  expect outcome(measurements) == (Int(first) + 20, limiting)
+  expect outcome(measurements.reversed()) == (Int(first) + 20, limiting)
+}
+
+test "a warmer room shortens the life by the Arrhenius factor" {
+  // At 80 kJ/mol, 30 °C is 1.7028 times as fast as 25 °C.
+  expect outcome(lasting(400.0, 300.0, 500.0), 30) == (176, :rancidity)
+}
+
+test "an attribute that's steady or improving doesn't limit the life" {
+  expect outcome(lasting(-100.0, F64.infinity(), 400.5)) == (400, :vitamin)
+  expect outcome(lasting(-100.0, F64.infinity(), 40_000.0)) fails NoDate.no_limit_reached
+}
+
+test "one attribute short of temperatures withholds the date" {
+  short = each(Attribute.all)
+  measurements =
+    lasting(100.0, 200.0, 300.0).filter(row => row.attribute != short or row.temperature != 45)
+  expect outcome(measurements) fails NoDate.refused([
+    Refusal { reason: :too_few_temperatures(2), .. },
+  ])
+}
+
+expect outcome([]) fails NoDate.refused([_, _, _])
