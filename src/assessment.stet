@@ -4,11 +4,11 @@ import ./arrhenius
 import ./line
 import ./pooling { Finding, Group }
 import ./shape { Model, Scale }
-import ./trial { Amount, Attribute, Celsius, Measurement }
+import ./trial { Attribute, Celsius, Measurement }
 
 const min_temperatures = 3
 
-pub type Limit = Amount where it > 0.0, "must be above zero"
+pub type Limit = F64 where 1e-30 <= it <= 1e30, "must be a positive number (1e-30 to 1e30)"
 
 // Days in the room until a limit is reached, or infinity if it never is.
 pub type Days = F64 where 0.0 <= it <= line.horizon or it == F64.infinity()

@@ -1,4 +1,5 @@
 import ./ovens { Recipe }
+import ./trial { Amount }
 
 // Rancidity reaches 4 after 300 days in the room.
 const usual = Recipe { noise: 0.05 }

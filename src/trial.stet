@@ -33,11 +33,15 @@ table requirement(column: Column) -> LogLine {
   :attribute     => "crunch, rancidity or vitamin"
 }
 
-pub type ReadError = missing_column(Column) | bad_cell(line: Int, column: Column, cell: Text)
+pub type ReadError =
+  | not_utf8
+  | missing_column(Column)
+  | bad_cell(line: Int, column: Column, cell: Text)
 
 pub ReadError is Shown {
   fn text(self) -> LogLine {
     match self {
+      :not_utf8 => "the input isn't UTF-8 text"
       :missing_column(column) => "the header has no {column.name} column"
       :bad_cell(line, column, cell) =>
         "line {line}: {column.name} must be {requirement(column)}, but it is {cell}"

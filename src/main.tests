@@ -1,0 +1,76 @@
+import server/scenarios { CommandResult, run_command }
+
+const example: Str = embed "../examples/oat-flakes.csv"
+const usual_limits = "--min-crunch 6 --max-rancidity 4 --min-vitamin 75"
+
+fn with_tool(scene: fn()) {
+  files: [(Str, [u8])] = [("trial.csv", example), ("binary", [255])]
+  scenarios.run(main, autostart: false, files: files, scene)
+}
+
+fn example_without(is_dropped: fn(Str) -> Bool) -> Text {
+  example.lines().filter(row => not is_dropped(row)).join("\n")
+}
+
+fn headline(arguments: Str, input: Str = example) -> Text {
+  outcome = run_command(arguments, input: input)
+  expect outcome.exit_code == 0 and outcome.stderr == ""
+  outcome.stdout.lines().first_items(2).join("; ")
+}
+
+fn rejected(message: Str) -> CommandResult {
+  CommandResult { exit_code: 2, stderr: "shelf-life: {message}\n" }
+}
+
+test "the example gets its date from a file or from standard input" with scenarios {
+  with_tool(() => {
+    expected = "Shelf life at 25 °C: 238 days; Limited by: rancidity in batch C"
+    expect headline("trial.csv {usual_limits}", input: "") == expected
+    expect headline(usual_limits) == expected
+  })
+}
+
+test "each option reaches its own limit or the room" with scenarios {
+  with_tool(() => {
+    expect headline("--min-crunch 8 --max-rancidity 4 --min-vitamin 75").ends_with("by: crunch")
+    expect headline("--min-crunch 6 --max-rancidity 4 --min-vitamin 101")
+      == "Shelf life at 25 °C: 0 days; Limited by: vitamin"
+    expect headline("{usual_limits} --room 22.5").starts_with("Shelf life at 22.5 °C: 297 days")
+  })
+}
+
+test "with too few temperatures there's no date, and every reason is given" with scenarios {
+  with_tool(() => {
+    input = example_without(row => {
+      row.contains("vitamin") or (row.starts_with("C,40") and row.contains("rancidity"))
+    })
+
+    expect run_command(usual_limits, input: input) == CommandResult {
+      exit_code: 1,
+      stderr: "No date: rancidity in batch C was measured after day 0 at 2 temperatures, "
+        + "and needs 3 (the batch isn't pooled with others).\n"
+        + "No date: vitamin was measured after day 0 at 0 temperatures, and needs 3.\n",
+    }
+  })
+}
+
+test "one bad row stops the run" with scenarios {
+  with_tool(() => {
+    expect run_command(usual_limits, input: example + "A,45,90,crunch,\n")
+      == rejected(`line 119: value must be 0 or a positive number (1e-30 to 1e30), but it is ""`)
+    expect run_command(usual_limits, input: example + "A,45,90\n")
+      == rejected("a row has a different number of cells than the header, on line 119")
+  })
+}
+
+test "bad files and options are refused" with scenarios {
+  with_tool(() => {
+    expect run_command("binary {usual_limits}") == rejected("the input isn't UTF-8 text")
+    expect run_command("lost {usual_limits}") == rejected(`"lost": no such file or folder`)
+    expect run_command("trial.csv") == rejected("--min-crunch is needed (see --help)")
+    expect run_command("--min-crunch 0 --max-rancidity 4 --min-vitamin 75")
+      == rejected("--min-crunch: must be a positive number (1e-30 to 1e30) (see --help)")
+    expect run_command("{usual_limits} --room 298")
+      == rejected("--room: must be from -100 to 200 degrees Celsius (see --help)")
+  })
+}
