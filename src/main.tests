@@ -1,6 +1,7 @@
 import server/scenarios { CommandResult, run_command }
 
 const example: Str = embed "../examples/oat-flakes.csv"
+const example_report: Str = embed "../examples/oat-flakes.txt"
 const usual_limits = "--min-crunch 6 --max-rancidity 4 --min-vitamin 75"
 
 fn with_tool(scene: fn()) {
@@ -22,11 +23,10 @@ fn rejected(message: Str) -> CommandResult {
   CommandResult { exit_code: 2, stderr: "shelf-life: {message}\n" }
 }
 
-test "the example gets its date from a file or from standard input" with scenarios {
+test "the example gets its report from a file or from standard input" with scenarios {
   with_tool(() => {
-    expected = "Shelf life at 25 °C: 238 days; Limited by: rancidity in batch C"
-    expect headline("trial.csv {usual_limits}", input: "") == expected
-    expect headline(usual_limits) == expected
+    expect run_command("trial.csv {usual_limits}") == CommandResult { stdout: example_report }
+    expect run_command(usual_limits, input: example) == CommandResult { stdout: example_report }
   })
 }
 

@@ -1,18 +1,120 @@
 // Puts a shelf life, or the reasons that there is none, into words.
 
 import printf
-import ./assessment { Refusal }
+import unicode
+import ./arrhenius
+import ./assessment { Assessment, Days, Refusal }
+import ./shape { Scale }
 import ./shelf_life { NoDate, ShelfLife }
-import ./trial { Celsius }
+import ./trial { Attribute, Celsius }
+
+pub fn describe(life: ShelfLife, room: Celsius) -> Text {
+  """
+    Shelf life at {degrees(room)}: {life.days.with_noun("day", "days")}
+    Limited by: {subject(life.limiting.scale.attribute, life.limiting.worst().group.batch)}
+
+    Days to each limit, with 95% confidence
+    {attribute_table(life.assessments)}
+    Fits at {degrees(room)}
+    {fit_table(life.assessments, room)}
+    Rates per day in storage
+    {rate_table(life.assessments)}
+    """
+}
+
+fn attribute_table(assessments: [Assessment]) -> Text {
+  var rows: List<List<Text>> = [["attribute", "limit", "days", "change", "batches"]]
+  for found in assessments {
+    bound = if found.scale.attribute.rises_with_age { "at most" } else { "at least" }
+    doubt = if found.is_shape_clear { "" } else { " (both fit; this is safer)" }
+    rows.push([
+      found.scale.attribute.name,
+      "{bound} {found.limit}",
+      day_count(found.worst().cautious),
+      "{found.scale.shape.name}{doubt}",
+      batch_finding(found),
+    ])
+  }
+
+  unicode.format_table(rows, [:left, :left, :right])
+}
+
+fn batch_finding(found: Assessment) -> Text {
+  match found.finding {
+    :alike(p_value) => "pooled (p = {p_value.to_fixed(3)})"
+    :different(p_value) if p_value < 0.001 => "differ (p < 0.001)"
+    :different(p_value) => "differ (p = {p_value.to_fixed(3)})"
+    :untested if found.lives.size == 1 => "only one"
+    :untested => "too little data to compare"
+  }
+}
+
+fn fit_table(assessments: [Assessment], room: Celsius) -> Text {
+  var rows: List<List<Text>> = [
+    ["attribute", "batch", "start", "per day", "Ea kJ/mol", "likeliest days", "cautious days"],
+  ]
+
+  for found in assessments {
+    for life in found.lives {
+      fit = life.group.fit
+      rows.push([
+        found.scale.attribute.name,
+        life.group.batch else "(all)",
+        three_figures(found.scale.value(fit.line.at(0.0))),
+        rate(fit.rate_at(room), found.scale),
+        fit.energy.to_fixed(1),
+        day_count(life.likeliest),
+        day_count(life.cautious),
+      ])
+    }
+  }
+
+  unicode.format_table(rows, [:left, :left, :right, :right, :right, :right, :right])
+}
+
+fn rate_table(assessments: [Assessment]) -> Text {
+  var rows: List<List<Text>> = [["attribute", "batch", "stored at", "measured", "Arrhenius"]]
+  for found in assessments {
+    for life in found.lives {
+      fit = life.group.fit
+      for temperature in arrhenius.storage_temperatures(fit.samples) {
+        rows.push([
+          found.scale.attribute.name,
+          life.group.batch else "(all)",
+          degrees(temperature),
+          rate(fit.measured_rate_at(temperature), found.scale),
+          rate(fit.rate_at(temperature), found.scale),
+        ])
+      }
+    }
+  }
+
+  unicode.format_table(rows, [:left, :left, :right, :right, :right])
+}
 
 fn degrees(temperature: Celsius) -> Text { "{temperature.text().without_trailing_zeros()} °C" }
 
-pub fn describe(life: ShelfLife, room: Celsius) -> Text {
-  cause = subject(life.limiting.scale.attribute, life.limiting.worst().group.batch)
-  "Shelf life at {degrees(room)}: {life.days.with_noun("day", "days")}\nLimited by: {cause}\n"
+fn day_count(days: Days) -> Text {
+  if shelf_life.whole_days(days) is some(whole) { "{whole}" } else { "not reached" }
 }
 
-fn subject(attribute: trial.Attribute, batch: Text?) -> Text {
+// Shows a rise in staleness per day as a change in the attribute itself.
+fn rate(staling: F64, scale: Scale) -> Text {
+  change = scale.direction() * staling
+  sign = if change > 0.0 { "+" } else { "" }
+  match scale.shape {
+    :straight => "{sign}{three_figures(change)}"
+    :exponential => "{sign}{three_figures(100.0 * change)}%"
+  }
+}
+
+// Shows at least three significant figures, as far as the 100 places that `to_fixed` allows.
+fn three_figures(number: F64) -> Text {
+  if number == 0.0 { return "0" }
+  number.to_fixed((2.0 - number.abs().log10().floor()).to_int_clamped(0, 100))
+}
+
+fn subject(attribute: Attribute, batch: Text?) -> Text {
   name = batch else return attribute.name
   "{attribute.name} in batch {printf.replace_control_chars(name)}"
 }

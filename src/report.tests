@@ -1,0 +1,27 @@
+import ./ovens { Recipe }
+
+expect three_figures(-0.00123456) == "-0.00123"
+expect three_figures(12345.6) == "12346"
+expect day_count(199.99) == "199"
+expect rate(0.0, Scale { attribute: :crunch, shape: :straight }) == "0"
+expect rate(0.002, Scale { attribute: :vitamin, shape: :exponential }) == "-0.200%"
+
+test "a lone batch, an unclear shape and a limit that isn't reached are each pointed out" {
+  name = "A\u{1b}[2J"
+  measurements = Recipe { start: 9.0, rate: 0.0005, noise: 0.1 }.readings(:crunch, batch: name)
+    + Recipe {}.readings(:rancidity, batch: name)
+    + Recipe { start: 100.0, rate: -0.01 }.readings(:vitamin, batch: name)
+  limits = shelf_life.Limits { crunch: 6.0, rancidity: 1.015, vitamin: 74.995 }
+  text = describe(shelf_life.estimate(measurements, limits, 25), 25)
+  expect text.lines().first_items(8) == [
+    "Shelf life at 25 °C: 1 day",
+    "Limited by: rancidity in batch A\u{fffd}[2J",
+    "",
+    "Days to each limit, with 95% confidence",
+    "attribute  limit                   days  change                              batches",
+    "crunch     at least 6       not reached  straight (both fit; this is safer)  only one",
+    "rancidity  at most 1.015              1  straight                            only one",
+    "vitamin    at least 74.995         2500  straight                            only one",
+  ]
+  expect not text.contains("\u{1b}")
+}
