@@ -80,6 +80,10 @@ pub fn Fit.rate_at(self, temperature: Celsius) -> F64 {
   @line.slope * acceleration(@energy, temperature, @room)
 }
 
+pub fn Fit.staleness_at(self, temperature: Celsius, day: F64) -> F64 {
+  @line.at(day * acceleration(@energy, temperature, @room))
+}
+
 // Returns the rise per day from the fitted start, by one storage temperature's samples alone.
 pub fn Fit.measured_rate_at(self, temperature: Celsius) -> F64 {
   stored = @samples.filter(sample => sample.temperature == temperature)

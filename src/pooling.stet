@@ -20,7 +20,8 @@ pub type Finding =
 pub data Comparison {
   finding: Finding,
   groups: List<Group>,
-  scatter: Scatter,  // what's left when each batch has its own fit
+  batch_fits: List<Fit>,  // each batch's own, whether or not it's pooled
+  scatter: Scatter,       // what those leave unexplained
 }
 
 fn judge(together: Scatter, apart: Scatter) -> Finding {
@@ -50,5 +51,10 @@ pub fn compare(batches: [Batch], room: Celsius) -> Comparison {
 
   pooled = Group { batch: none, fit: arrhenius.fit(batches.flat_map(batch => batch.samples), room) }
   finding = judge(pooled.fit.scatter, scatter)
-  Comparison { finding, groups: if finding is :alike(_) { [pooled] } else { separate }, scatter }
+  Comparison {
+    finding,
+    groups: if finding is :alike(_) { [pooled] } else { separate },
+    batch_fits: separate.map(group => group.fit),
+    scatter,
+  }
 }

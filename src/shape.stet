@@ -1,6 +1,5 @@
 // Finds whether an attribute changes in a straight line or exponentially.
 
-import math
 import ./arrhenius { Sample }
 import ./pooling { Batch, Comparison }
 import ./significance { Scatter }
@@ -66,17 +65,24 @@ pub fn plausible_models(
   undetected = smallest / 2.0
   exponential = fit_model(readings, Scale { attribute, shape: :exponential }, room, undetected)
 
-  // Scatter in logarithms compares fairly with scatter in values once it's scaled by the values'
-  // geometric mean (Box and Cox, 1964).
-  mean_log =
-    math.sum_of(readings, reading => max(reading.value, undetected).ln()) / F64(readings.size)
-  log_scatter = exponential.comparison.scatter
-  scaled = Scatter { ..log_scatter, squares: log_scatter.squares * (2.0 * mean_log).exp() }
-  if is_clearly_better(straight.comparison.scatter, scaled) { return [straight] }
-  if is_clearly_better(scaled, straight.comparison.scatter) { return [exponential] }
+  if straight.rules_out(exponential, undetected) { return [straight] }
+  if exponential.rules_out(straight) { return [exponential] }
   [straight, exponential]
 }
 
-fn is_clearly_better(scatter: Scatter, other: Scatter) -> Bool {
-  scatter.freedom > 0 and other.squares > significance.tolerated_squares(scatter, level)
+// Returns whether this model's curves are clearly closer to the readings than the rival's, even on
+// the scale that the rival was fitted on. Comparing each on its own scale, as a Box-Cox test does,
+// would take exponential growth for straight whenever its noise doesn't grow with it.
+fn Model.rules_out(self, rival: Model, undetected: F64 = 0.0) -> Bool {
+  var squares = 0.0
+  for batch, fit in @comparison.batch_fits {
+    for sample in rival.comparison.batch_fits[batch].samples {
+      predicted = max(@scale.value(fit.staleness_at(sample.temperature, sample.day)), undetected)
+      squares += (sample.staleness - rival.scale.staleness(predicted)).powi(2)
+    }
+  }
+
+  to_beat = rival.comparison.scatter
+  to_beat.freedom > 0
+    and to_beat.squares > significance.tolerated_squares(Scatter { ..to_beat, squares }, level)
 }

@@ -1,3 +1,4 @@
+import random
 import ./ovens { Recipe }
 
 fn shapes(readings: [Measurement]) -> List<Shape> {
@@ -16,6 +17,19 @@ test "a clear change gets its own shape, rising or falling, in any unit" {
 test "a slight change leaves both shapes open" {
   slight = Recipe { start: 100.0, rate: -0.005, noise: 1.0 }
   expect shapes(slight.readings(:vitamin)) == [:straight, :exponential]
+}
+
+test "noise that doesn't grow with the value doesn't rule out exponential growth" {
+  exact = Recipe { start: -0.7, rate: 0.0012 }.readings(:rancidity, :exponential)
+  var rng = random.new(1), ruled_out = 0
+  for _ in 0..200 {
+    // An instrument shows 0 for anything less.
+    readings =
+      exact.map(row => Measurement { ..row, value: max(row.value + 0.15 * rng.normal(), 0.0) })
+    if shapes(readings) == [:straight] { ruled_out += 1 }
+  }
+
+  expect ruled_out <= 10
 }
 
 test "batches that start far apart don't hide the shape" {
