@@ -9,8 +9,10 @@ import ./shelf_life { NoDate, ShelfLife }
 import ./trial { Attribute, Celsius }
 
 pub fn describe(life: ShelfLife, room: Celsius) -> Text {
+  // `with_noun` would put a comma in the number, which a script may be reading.
+  unit = if life.days == 1 { "day" } else { "days" }
   """
-    Shelf life at {degrees(room)}: {life.days.with_noun("day", "days")}
+    Shelf life at {degrees(room)}: {life.days} {unit}
     Limited by: {subject(life.limiting.scale.attribute, life.limiting.worst().group.batch)}
 
     Days to each limit, with 95% confidence

@@ -25,3 +25,10 @@ test "a lone batch, an unclear shape and a limit that isn't reached are each poi
   ]
   expect not text.contains("\u{1b}")
 }
+
+test "a long life is written in plain digits" {
+  measurements = Attribute.all.flat_map(attribute => Recipe {}.readings(attribute))
+  limits = shelf_life.Limits { crunch: 0.5, rancidity: 13.345, vitamin: 0.5 }
+  text = describe(shelf_life.estimate(measurements, limits, 25), 25)
+  expect text.starts_with("Shelf life at 25 °C: 1234 days\n")
+}
