@@ -13,3 +13,17 @@
 4. When my batches differ significantly, the worst one decides. Good batches never hide it.
 5. The date is cautious: the true shelf life is shorter in only about one trial in twenty.
 6. A row that can't be read stops the run. It's never skipped or guessed at.
+
+## Other rules
+- Heat is assumed not to slow staling: activation energies are sought from 0 to 300 kJ/mol. So an attribute that doesn't change in the ovens gets no credit for their heat.
+- An attribute that clearly (p < 0.001) stales more slowly when it's warmer gets no date.
+- A fit needs four measurements, since three leave no scatter to judge it by.
+- Batches with too little data to compare aren't pooled. A batch with no readings of an attribute plays no part in that attribute.
+- A limit that isn't reached in 100 years counts as never reached. If none is reached, there's no date.
+- A cereal that may be at a limit when it's fresh has a shelf life of 0 days.
+- A limit that exact data reaches exactly on day 200 gives 199 days, since the bound is always a little early.
+- In an exact tie, the first of crunch, rancidity and vitamin is named, and the first batch in the file.
+- In an exponential fit, a reading of 0 counts as half the attribute's smallest reading above 0.
+- An exponential rate is shown as a percentage per day, compounded continuously.
+- Temperatures in the file are rounded to 0.01 °C, and must be from -100 to 200. Days and values may have fractions, and must be 0 or from 1e-30 to 1e30.
+- Columns may come in any order. Other columns, blank rows and spaces around a cell are ignored. Case is ignored in column and attribute names, but not in batch names.

@@ -1,3 +1,54 @@
 # Cereal shelf life estimator
 
-Estimates a cereal's shelf life at room temperature from warm storage trials.
+Fits staling rates to warm storage trials, extrapolates them to room temperature, and reports a cautious shelf life and the attribute that limits it.
+
+## Running it
+    stet build
+    tmp/main examples/oat-flakes.csv --min-crunch 6 --max-rancidity 4 --min-vitamin 75
+
+```text
+Shelf life at 25 °C: 238 days
+Limited by: rancidity in batch C
+
+Days to each limit, with 95% confidence
+attribute  limit        days  change                              batches
+crunch     at least 6    356  straight (both fit; this is safer)  pooled (p = 0.391)
+rancidity  at most 4     238  exponential                         differ (p < 0.001)
+vitamin    at least 75   407  exponential                         pooled (p = 0.593)
+```
+[The rest of the report](examples/oat-flakes.txt) shows each fit, and each oven's measured rate beside the Arrhenius one. If those disagree, heat may be changing how the cereal stales, and the extrapolation shouldn't be trusted.
+
+Each limit is in the unit of its measurements. `--room 22.5` sets the room's temperature, which is otherwise 25 °C. The trial is a CSV file, or standard input, with a row for each measurement:
+
+```text
+batch,temperature,day,attribute,value
+A,25,0,crunch,9.00
+A,35,21,rancidity,1.04
+A,45,84,vitamin,53.1
+```
+Temperatures are the ovens' settings, in Celsius. List each day 0 measurement once, under any temperature. Crunch, rancidity and vitamin each need measurements after day 0 at three temperatures or more.
+
+It exits with 0 if it gives a date, 1 if the trial can't support one, 2 for bad input or options, and 3 if the report can't be written. Reasons go to standard error.
+
+## How it works
+For each attribute:
+1. **Rate.** A starting value, a rate and an activation energy (Ea) are fitted to all temperatures at once, by least squares. An exponential change is fitted to the values' logarithms.
+2. **Shape.** Straight or exponential is ruled out if the other fits clearly better. If neither is, the one with the shorter life is used.
+3. **Batches.** An F test compares one fit for all batches with a fit for each. At p ≥ 0.25 they're pooled, and otherwise the worst decides.
+4. **Caution.** The life is the one-sided 95% lower confidence bound, by profile likelihood, on the day that the average box reaches the limit.
+
+The shelf life is the shortest of the three lives, rounded down.
+
+## How far it's checked
+**Proved:**
+- No date is given unless each attribute was measured after day 0 at three different temperatures.
+- The date is no later than any cautious life that was worked out, for any attribute or batch. It's the named attribute's life, rounded down.
+- Batches are pooled only when their p-value is at least 0.25. Otherwise each keeps its own fit, and the shortest life is the attribute's.
+
+**Only tested:**
+- The numbers themselves: the fits, the choice of shape, the p-values and the bounds. They're compared with exact trials, statistical tables and a separate calculation in test/reference.py, which needs Python 3.
+- That the bound is cautious. In simulated trials, it's too late about one time in twenty.
+- That a good trial does get a date, and that a batch which stands alone needs three temperatures.
+- Reading the CSV, stopping at a bad row, sorting rows into batches, and writing the report.
+
+**Checked on every run:** numbers are in range as they're read, and no life is negative or NaN.
