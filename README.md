@@ -23,8 +23,8 @@ Each limit is in the unit of its measurements. `--room 22.5` sets the room's tem
 ```text
 batch,temperature,day,attribute,value
 A,25,0,crunch,9.00
-A,35,21,rancidity,1.04
-A,45,84,vitamin,53.1
+A,35,21,rancidity,1.08
+A,45,84,vitamin,53.7
 ```
 Temperatures are the ovens' settings, in Celsius. List each day 0 measurement once, under any temperature. Crunch, rancidity and vitamin each need measurements after day 0 at three temperatures or more.
 
@@ -43,12 +43,13 @@ The shelf life is the shortest of the three lives, rounded down.
 **Proved:**
 - No date is given unless each attribute was measured after day 0 at three different temperatures.
 - The date is no later than any cautious life that was worked out, for any attribute or batch. It's the named attribute's life, rounded down.
-- Batches are pooled only when their p-value is at least 0.25. Otherwise each keeps its own fit, and the shortest life is the attribute's.
+- The pooling step joins batches only when their p-value is at least 0.25, and otherwise keeps a fit for each.
 
 **Only tested:**
 - The numbers themselves: the fits, the choice of shape, the p-values and the bounds. They're compared with exact trials, statistical tables and a separate calculation in test/reference.py, which needs Python 3.
 - That the bound is cautious. In simulated trials, it's too late about one time in twenty.
 - That a good trial does get a date, and that a batch which stands alone needs three temperatures.
-- Reading the CSV, stopping at a bad row, sorting rows into batches, and writing the report.
+- Sorting rows into batches for the pooling step, and carrying its fits through to the date.
+- Reading the CSV, stopping at a bad row, and writing the report.
 
 **Checked on every run:** numbers are in range as they're read, and no life is negative or NaN.
