@@ -73,6 +73,28 @@ test "only clear staling counts as slowed by heat" {
   }
 }
 
+// Returns samples that stale more slowly in the heat, by `t` standard errors. They come in pairs on
+// either side of their true curve, so that curve fits them best, and its scatter is known exactly.
+fn slowed_by(t: F64, pairs_per_oven: Int) -> List<Sample> {
+  days = List.filled_by(pairs_per_oven, week => Amount(7.0 * F64(week)))
+  exact = Recipe { energy: -40.0, days }.samples()
+
+  // The best that `fit` can do is to ignore the temperature, which adds this to the squares.
+  misfit = 2.0 * Line.fit(exact.map(s => Point { x: s.day, y: s.staleness })).squares
+  count = 2.0 * F64(exact.size)
+  offset = (misfit * (count - 3.0) / count).sqrt() / t
+  exact.flat_map(s => [-offset, offset].map(by => Sample { ..s, staleness: s.staleness + by }))
+}
+
+test "slowing counts from p = 0.001 by a printed table of Student's t, in a trial of any size" {
+  // These have 9, 15, 21, 27, 57 and 999 degrees of freedom.
+  (pairs_per_oven, t) =
+    each((2, 4.781), (3, 4.073), (4, 3.819), (5, 3.690), (10, 3.470), (167, 3.300))
+  room: Celsius = each(5, 25, 45)
+  expect fit(slowed_by(t + 0.002, pairs_per_oven), room).is_slowed_by_heat()
+  expect not fit(slowed_by(t - 0.002, pairs_per_oven), room).is_slowed_by_heat()
+}
+
 test "any samples give a cautious life from zero to the likeliest" (
   rows: [(Celsius, Amount, Amount); 5],
   room: Celsius,

@@ -64,6 +64,27 @@ test "staling that heat slows isn't extrapolated" {
   }
 }
 
+test "slowing withholds the date for any attribute, shape and number of pooled batches" {
+  attribute = each(Attribute.all)
+  change = each(shape.Shape.all)
+  batches = each(1, 2, 20)
+  rate = if attribute.rises_with_age { 0.05 } else { -0.05 }
+  slowed = Recipe { start: 5.0, rate, energy: -40.0, noise: 0.02 }
+  readings =
+    List.filled_by(batches, at => slowed.readings(attribute, change, "{at}")).flat_map(rows => rows)
+  expect assess(readings, attribute, 4.0, 25) fails Refusal { reason: :slowed_by_heat, .. }
+}
+
+test "one batch that heat slows withholds the date, wherever it comes and however slow it is" {
+  good = batch("A", usual) + batch("C", usual)
+  slowed = batch("B", Recipe { rate: each(0.002, 0.1), energy: -40.0, noise: 0.001 })
+  expect assessed(each(good + slowed, slowed + good)) fails Refusal {
+    attribute: :rancidity,
+    batch: some("B"),
+    reason: :slowed_by_heat,
+  }
+}
+
 test "when both shapes fit, the one that reaches the limit sooner is used" {
   slight = Recipe { start: 100.0, rate: 0.005, noise: 1.0 }
   rising = assessed(batch("A", slight), 150.0)

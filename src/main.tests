@@ -54,6 +54,20 @@ test "with too few temperatures there's no date, and every reason is given" with
   })
 }
 
+test "ovens whose labels were swapped give no date" with scenarios {
+  with_tool(() => {
+    input = example.lines().map(row => {
+      if row.contains(",35,") { row.replace(",35,", ",45,") } else { row.replace(",45,", ",35,") }
+    })
+
+    reason = "stales more slowly when it's warmer, so heat doesn't predict it"
+    expect run_command(usual_limits, input: input.join("\n")) == CommandResult {
+      exit_code: 1,
+      stderr: "No date: crunch {reason}.\nNo date: rancidity {reason}.\nNo date: vitamin {reason}.\n",
+    }
+  })
+}
+
 test "one bad row stops the run" with scenarios {
   with_tool(() => {
     expect run_command(usual_limits, input: example + "A,45,90,crunch,\n")
