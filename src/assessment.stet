@@ -90,10 +90,9 @@ pub fn assess(
   prove temperatures[0] != temperatures[1]
     and temperatures[0] != temperatures[2]
     and temperatures[1] != temperatures[2]
-  readings = measurements.filter(measurement => measurement.attribute == attribute)
 
   // Shapes that can't be told apart in the trial may still part ways far beyond it.
-  models = shape.plausible_models(readings, attribute, room)
+  models = shape.plausible_models(measurements, attribute, room)
   candidates = models.map(model => assess_model(model, limit, is_shape_clear: models.size == 1))
   candidates.min_by(candidate => candidate.worst().cautious) else panic("some shape is plausible")
 }

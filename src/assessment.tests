@@ -22,6 +22,33 @@ test "the worst batch decides, however many good ones there are" {
   expect 190.0 < found.worst().cautious < 200.0
 }
 
+test "an exact tie names the first batch in the file" {
+  (first, second) = each(("A", "B"), ("B", "A"))
+  bad = Recipe { ..usual, rate: 0.015 }
+  readings = batch("good", usual) + batch(first, bad) + batch(second, bad)
+  expect assessed(readings).worst().group.batch == first
+
+  // A row for any attribute gives a batch its place.
+  expect assessed(usual.readings(:crunch, batch: second) + readings).worst().group.batch == second
+}
+
+test "names that differ only in case are different batches" {
+  found = assessed(batch("Lot", usual) + batch("lot", Recipe { ..usual, rate: 0.015 }))
+  expect found.lives.filter_map(life => life.group.batch) == ["Lot", "lot"]
+  expect found.worst().group.batch == "lot"
+}
+
+test "a batch with no readings of an attribute plays no part in it" {
+  readings = each(
+    batch("A", usual),
+    batch("A", usual) + batch("B", Recipe { ..usual, seed: 3 }),
+    batch("A", usual) + batch("B", Recipe { ..usual, rate: 0.015 }),
+  )
+
+  other = Recipe { start: 9.0, temperatures: [35] }.readings(:crunch, batch: "C")
+  expect assessed(each(other + readings, readings + other)) == assessed(readings)
+}
+
 test "pooling like batches tightens the bound" {
   pooled = assessed(batch("A", usual) + batch("B", usual))
   expect pooled.finding is :alike(_)

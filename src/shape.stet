@@ -34,36 +34,43 @@ pub fn Scale.value(self, staleness: F64) -> F64 {
 pub data Model { scale: Scale, comparison: Comparison }
 
 // A reading of 0 is taken to be `undetected`.
-fn fit_model(readings: [Measurement], scale: Scale, room: Celsius, undetected: F64 = 0.0) -> Model {
-  batches = readings.group_by(reading => reading.batch).map((name, rows) => Batch {
+fn fit_model(
+  measurements: [Measurement],
+  scale: Scale,
+  room: Celsius,
+  undetected: F64 = 0.0,
+) -> Model {
+  // Grouping comes before filtering, so that every attribute has its batches in the file's order.
+  batches = measurements.group_by(row => row.batch).map((name, rows) => Batch {
     name,
-    samples: rows.map(row => Sample {
+    samples: rows.filter(row => row.attribute == scale.attribute).map(row => Sample {
       temperature: row.temperature,
       day: row.day,
       staleness: scale.staleness(max(row.value, undetected)),
     }),
   })
 
-  Model { scale, comparison: pooling.compare(batches, room) }
+  measured = batches.filter(batch => batch.samples.size > 0)
+  Model { scale, comparison: pooling.compare(measured, room) }
 }
 
 // Returns a model for each shape that one attribute's readings leave open: the one that fits
 // clearly better, or else both.
 pub fn plausible_models(
-  readings: [Measurement],
+  measurements: [Measurement],
   attribute: Attribute,
   room: Celsius,
 ) -> List<Model> {
   claim result.size > 0
 
-  straight = fit_model(readings, Scale { attribute, shape: :straight }, room)
-  smallest =
-    readings.map(reading => reading.value).filter(value => value > 0.0).min() else return [straight]
+  straight = fit_model(measurements, Scale { attribute, shape: :straight }, room)
+  detected = measurements.filter(row => row.attribute == attribute and row.value > 0.0)
+  smallest = detected.map(row => row.value).min() else return [straight]
 
   // A 0 has no logarithm, but one "not detected" mustn't rule out exponential growth. By the usual
   // laboratory convention, it counts as half of the least that was detected.
   undetected = smallest / 2.0
-  exponential = fit_model(readings, Scale { attribute, shape: :exponential }, room, undetected)
+  exponential = fit_model(measurements, Scale { attribute, shape: :exponential }, room, undetected)
 
   if straight.rules_out(exponential, undetected) { return [straight] }
   if exponential.rules_out(straight) { return [exponential] }

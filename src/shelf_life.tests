@@ -33,6 +33,19 @@ test "the earliest limit sets the date, rounded down" (crunch: u8, rancidity: u8
   expect outcome(measurements.reversed()) == (Int(first) + 20, limiting)
 }
 
+test "an exact tie names the first of crunch, rancidity and vitamin" {
+  // An attribute that starts past its limit has a life of exactly 0.
+  (limits, first) = each(
+    (Limits { crunch: 101.0, rancidity: 0.5, vitamin: 201.0 }, Attribute.crunch),
+    (Limits { ..tight, crunch: 101.0, vitamin: 201.0 }, Attribute.crunch),
+    (Limits { ..tight, rancidity: 0.5, vitamin: 201.0 }, Attribute.rancidity),
+  )
+
+  measurements = lasting(300.0, 200.0, 100.0)
+  life = estimate(each(measurements, measurements.reversed()), limits, 25)
+  expect life.days == 0 and life.limiting.scale.attribute == first
+}
+
 test "a warmer room shortens the life by the Arrhenius factor" {
   // At 80 kJ/mol, 30 °C is 1.7028 times as fast as 25 °C.
   expect outcome(lasting(400.0, 300.0, 500.0), 30) == (176, :rancidity)

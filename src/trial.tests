@@ -23,6 +23,11 @@ test "a bad number stops the reading, and its line and column are named" {
   expect read(good + "A,40,7,crunch,{cell}") fails ReadError.bad_cell(3, :value, _)
 }
 
+test "a batch's name keeps its case, and loses the spaces around it" {
+  rows = read(header + "Lot a,40,7,crunch,8\n LOT A ,40,7,crunch,8")
+  expect rows.map(row => row.batch) == ["Lot a", "LOT A"]
+}
+
 test "kelvins aren't taken for Celsius" {
   expect read(header + "A,313.15,7,crunch,8") fails ReadError.bad_cell(2, :temperature, _)
 }
