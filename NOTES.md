@@ -3,7 +3,7 @@
 ## Open questions
 - **Must every cereal have all three attributes?** Taken as yes. A trial with no vitamin readings has no storage temperatures for vitamin, so it gets no date.
 - **Are the three temperatures counted for each batch?** Only when batches differ, since each then stands alone. Pooled batches count theirs together.
-- **How cautious, and how significant?** The spec gives no numbers, so these are the ones in the ICH Q1E stability guideline: a one-sided 95% bound on the average box, and batches differ when p < 0.25.
+- **How cautious, and how significant?** The spec gives no numbers, so these are the ones in the ICH Q1E stability guideline: a one-sided 95% bound on the average box, and batches differ when p < 0.25. That test lets many good batches hide a bad one, so they also differ when any one batch is off the pooled fit at p < 0.001, which the guideline doesn't ask for.
 - **What are the limits and the room temperature?** The limits have to be given on each run. The room is 25 °C unless it's given too.
 
 ## Rules that must always hold

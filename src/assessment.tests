@@ -22,6 +22,16 @@ test "the worst batch decides, however many good ones there are" {
   expect 190.0 < found.worst().cautious < 200.0
 }
 
+test "a batch that's only just clearly worse isn't hidden by a hundred good ones" {
+  good = List.filled_by(each(1, 3, 10, 30, 100), at => batch("{at}", usual)).flat_map(rows => rows)
+
+  // It's six standard errors out, in its start or in its rate.
+  bad = batch("bad", each(Recipe { ..usual, start: 1.08 }, Recipe { ..usual, rate: 0.0102 }))
+  found = assessed(each(good + bad, bad + good))
+  expect found.finding is :different(_)
+  expect found.worst().cautious <= assessed(bad).worst().cautious
+}
+
 test "an exact tie names the first batch in the file" {
   (first, second) = each(("A", "B"), ("B", "A"))
   bad = Recipe { ..usual, rate: 0.015 }

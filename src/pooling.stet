@@ -1,11 +1,15 @@
 // Decides whether batches stale alike, so that they can be treated as one.
 
+import math
 import ./arrhenius { Fit, Sample }
 import ./significance { Scatter }
 import ./trial { Celsius }
 
 // ICH Q1E sets this high, since a small trial can easily miss a real difference.
 const level = 0.25
+
+// This is strict, since every batch is tested against it.
+const outlier_level = 0.001
 
 pub data Batch { name: Text, samples: List<Sample> }
 
@@ -24,10 +28,30 @@ pub data Comparison {
   scatter: Scatter,       // what those leave unexplained
 }
 
-fn judge(together: Scatter, apart: Scatter) -> Finding {
-  if not (0 < apart.freedom < together.freedom) { return :untested }
-  p_value = significance.p_value(together, apart)
-  if p_value >= level { :alike(p_value) } else { :different(p_value) }
+fn judge(pooled: Fit, batch_fits: [Fit], apart: Scatter) -> Finding {
+  if not (0 < apart.freedom < pooled.scatter.freedom) { return :untested }
+  p_value = significance.p_value(pooled.scatter, apart)
+  if not (p_value >= level) { return :different(p_value) }
+
+  // That test averages over the batches, so enough good ones would hide a bad one from it.
+  for own in batch_fits {
+    own_p_value = outlier_p_value(own, pooled, apart)
+    if own_p_value < outlier_level { return :different(own_p_value) }
+  }
+
+  :alike(p_value)
+}
+
+// Returns the probability that noise alone would put one batch this far from the pooled fit.
+fn outlier_p_value(own: Fit, pooled: Fit, apart: Scatter) -> F64 {
+  misfit = math.sum_of(own.samples, sample => {
+    (sample.staleness - pooled.staleness_at(sample.temperature, sample.day)).powi(2)
+  })
+
+  // Only rounding could make it cost more to pool this batch than to pool them all.
+  squares = min(apart.squares - own.scatter.squares + misfit, pooled.scatter.squares)
+  parameters = own.samples.size - own.scatter.freedom
+  significance.p_value(Scatter { squares, freedom: apart.freedom + parameters }, apart)
 }
 
 // Tests one start, rate and energy for all batches against a set for each.
@@ -50,11 +74,12 @@ pub fn compare(batches: [Batch], room: Celsius) -> Comparison {
   }
 
   pooled = Group { batch: none, fit: arrhenius.fit(batches.flat_map(batch => batch.samples), room) }
-  finding = judge(pooled.fit.scatter, scatter)
+  batch_fits = separate.map(group => group.fit)
+  finding = judge(pooled.fit, batch_fits, scatter)
   Comparison {
     finding,
     groups: if finding is :alike(_) { [pooled] } else { separate },
-    batch_fits: separate.map(group => group.fit),
+    batch_fits,
     scatter,
   }
 }

@@ -29,6 +29,24 @@ test "batches of one recipe are kept apart in about one trial in four" {
   expect 78 <= kept_apart <= 122
 }
 
+test "one batch is an outlier from p = 0.001, by a printed table of the F distribution" {
+  // These have 120 degrees of freedom, and F is 5.781 at that level for three parameters.
+  good = Recipe { noise: 0.1 }
+  variance = arrhenius.fit(good.samples(), 25).scatter.squares / 12.0
+  (f, is_outlier) = each((5.77, false), (5.79, true))
+
+  // The pooled fit follows it a tenth of the way, and each of its 15 samples misses by the rest.
+  odd = Recipe { ..good, start: 1.0 + each(1.0, -1.0) * (3.0 * f * variance / 15.0).sqrt() / 0.9 }
+  comparison = compared(List.filled(9, good) + [odd])
+  expect (comparison.finding is :different(_)) == is_outlier
+}
+
+test "rounding makes no outlier of an exact batch that was stored differently" {
+  cool = Recipe { temperatures: [30, 32, 35] }
+  hot = Recipe { temperatures: [each(55, 70)], days: [56.0] }
+  expect compared(List.filled(20, cool) + [hot]).finding is :alike(_)
+}
+
 test "batches that can't be compared aren't pooled" {
   expect compared([Recipe {}]).finding == :untested
   comparison = compared([Recipe { days: [28.0] }, Recipe { days: [28.0] }])
