@@ -47,9 +47,11 @@ The shelf life is the shortest of the three lives, rounded down.
 
 **Only tested:**
 - The numbers themselves: the fits, the choice of shape, the p-values and the bounds. They're compared with exact trials, statistical tables and a separate calculation in test/reference.py, which needs Python 3.
-- That the bound is cautious. In simulated trials, it's too late about one time in twenty.
+- That the bound is cautious. In simulated trials, it's too late about one time in twenty or less. That includes a batch that's clearly the worst, and exponential change with constant noise.
 - That a good trial does get a date, and that a batch which stands alone needs three temperatures.
 - Sorting rows into batches for the pooling step, and carrying its fits through to the date.
 - Reading the CSV, stopping at a bad row, and writing the report.
+
+**Known to fall short:** a pooled date is cautious for the average batch, and not for one that's a little worse than the trial can detect. In src/caution.tests, it's too late for that batch in 10% of trials when one of ten stales a tenth faster. When one starts nearer the limit, and lasts 30 days where the others last 36, it's too late in 26% of trials with three batches and 55% with ten.
 
 **Checked on every run:** numbers are in range as they're read, and no life is negative or NaN.
