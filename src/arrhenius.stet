@@ -58,7 +58,7 @@ fn parameter_count(samples: [Sample]) -> Int {
 
 pub type Fit {
   pub readonly samples: List<Sample>,
-  room: Celsius,
+  pub readonly room: Celsius,
   pub readonly energy: F64,
   pub readonly line: Line,  // staleness against days in the room
   pub readonly scatter: Scatter,
@@ -68,6 +68,8 @@ pub type Fit {
 // could be changing at any speed in the room.
 pub fn fit(samples: [Sample], room: Celsius) -> Fit {
   require samples.size > 0
+  claim identical(result.samples, samples) and result.room == room
+  claim identical(result.line, line_for(samples, room, result.energy))
 
   energy = search.lowest(0.0, max_energy, tried => line_for(samples, room, tried).squares)
   best = line_for(samples, room, energy)

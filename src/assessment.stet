@@ -54,6 +54,12 @@ pub spec fn has_three_temperatures(measurements: [Measurement], attribute: Attri
   }
 }
 
+// Says that the lives come from these rows, for this room, with every reading counted once.
+pub spec fn Assessment.is_from(self, measurements: [Measurement], room: Celsius) -> Bool {
+  opaque
+  shape.are_fits_of(@lives.map(life => life.group), @finding, measurements, @scale, room)
+}
+
 fn storage_temperatures(measurements: [Measurement], attribute: Attribute) -> List<Celsius> {
   claim every at in 0..result.size {
     every earlier in 0..at { result[earlier] != result[at] }
@@ -82,6 +88,8 @@ pub fn assess(
     result.scale.attribute == attribute and result.limit == limit
   }
 
+  claim if succeeds { result.is_from(measurements, room) }
+
   temperatures = storage_temperatures(measurements, attribute)
   if temperatures.size < min_temperatures {
     fail Refusal { attribute, reason: :too_few_temperatures(temperatures.size) }
@@ -101,6 +109,10 @@ fn assess_model(model: Model, limit: Limit, is_shape_clear: Bool) -> Assessment 
   // No batch is left out.
   claim if succeeds {
     identical(result.lives.map(life => life.group), model.comparison.groups)
+  }
+
+  claim if succeeds {
+    identical(result.scale, model.scale) and identical(result.finding, model.comparison.finding)
   }
 
   stale = model.scale.staleness(limit)

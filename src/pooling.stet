@@ -36,7 +36,7 @@ fn judge(pooled: Fit, batch_fits: [Fit], apart: Scatter) -> Finding {
   // That test averages over the batches, so enough good ones would hide a bad one from it.
   for own in batch_fits {
     own_p_value = outlier_p_value(own, pooled, apart)
-    if own_p_value < outlier_level { return :different(own_p_value) }
+    if not (own_p_value >= outlier_level) { return :different(own_p_value) }
   }
 
   :alike(p_value)
@@ -56,6 +56,10 @@ fn outlier_p_value(own: Fit, pooled: Fit, apart: Scatter) -> F64 {
 
 // Tests one start, rate and energy for all batches against a set for each.
 pub fn compare(batches: [Batch], room: Celsius) -> Comparison {
+  claim every group in result.groups { group.fit.room == room }
+  claim result.batch_fits.size == batches.size
+    and every at, batch in batches { identical(result.batch_fits[at].samples, batch.samples) }
+
   // Every batch keeps a fit of its own, unless a test found no significant difference.
   claim if result.finding is :alike(p_value) {
     p_value >= 0.25
@@ -64,6 +68,15 @@ pub fn compare(batches: [Batch], room: Celsius) -> Comparison {
       result.groups[at].batch == batch.name
         and identical(result.groups[at].fit.samples, batch.samples)
     }
+  }
+
+  // A pooled fit has every sample, and it's the one that passed both tests.
+  claim if result.finding is :alike(p_value) {
+    result.groups is [all]
+      and all.batch is none
+      and identical(all.fit.samples, batches.flat_map(batch => batch.samples))
+      and p_value == significance.p_value(all.fit.scatter, result.scatter)
+      and every own in result.batch_fits { outlier_p_value(own, all.fit, result.scatter) >= 0.001 }
   }
 
   separate =

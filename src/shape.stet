@@ -1,7 +1,9 @@
 // Finds whether an attribute changes in a straight line or exponentially.
 
+part proofs/shape
+
 import ./arrhenius { Sample }
-import ./pooling { Batch, Comparison }
+import ./pooling { Batch, Comparison, Finding, Group }
 import ./significance { Scatter }
 import ./trial { Attribute, Celsius, Measurement }
 
@@ -11,7 +13,11 @@ const level = 0.05
 pub type Shape = straight | exponential
 
 // Turns an attribute's values into a staleness that rises in a straight line with age.
-pub data Scale { attribute: Attribute, shape: Shape }
+pub data Scale {
+  attribute: Attribute,
+  shape: Shape,
+  undetected: F64 = 0.0,  // what a reading of 0 is taken to be
+}
 
 pub fn Scale.direction(self) -> F64 {
   if @attribute.rises_with_age { 1.0 } else { -1.0 }
@@ -33,25 +39,107 @@ pub fn Scale.value(self, staleness: F64) -> F64 {
 
 pub data Model { scale: Scale, comparison: Comparison }
 
-// A reading of 0 is taken to be `undetected`.
-fn fit_model(
-  measurements: [Measurement],
+// What a row has to become on a scale. It's spelled out, so that it shares no slip with the code.
+pub spec fn sample_of(row: Measurement, scale: Scale) -> Sample {
+  value = max(row.value, scale.undetected)
+  straightened = if scale.shape is :exponential { value.ln() } else { value }
+  sign = if scale.attribute is :rancidity { 1.0 } else { -1.0 }
+  Sample { temperature: row.temperature, day: row.day, staleness: sign * straightened }
+}
+
+pub spec fn samples_of(rows: [Measurement], scale: Scale) -> [Sample] {
+  rows.filter(row => row.attribute == scale.attribute).map(row => sample_of(row, scale))
+}
+
+pub spec fn batch_samples(rows: [Measurement], name: Text, scale: Scale) -> [Sample] {
+  samples_of(rows.filter(row => row.batch == name), scale)
+}
+
+// Says that the groups are fits of these rows, for this room, with every reading in just one.
+pub spec fn are_fits_of(
+  groups: [Group],
+  finding: Finding,
+  rows: [Measurement],
   scale: Scale,
   room: Celsius,
-  undetected: F64 = 0.0,
-) -> Model {
-  // Grouping comes before filtering, so that every attribute has its batches in the file's order.
-  batches = measurements.group_by(row => row.batch).map((name, rows) => Batch {
-    name,
-    samples: rows.filter(row => row.attribute == scale.attribute).map(row => Sample {
-      temperature: row.temperature,
-      day: row.day,
-      staleness: scale.staleness(max(row.value, undetected)),
-    }),
-  })
+) -> Bool {
+  is_for_room = every group in groups { group.fit.room == room }
+  is_for_room
+    and keeps_values(scale, rows)
+    and if finding is :alike(p_value) {
+      p_value >= 0.25 and are_pooled(groups, rows, scale)
+    } else {
+      are_apart(groups, rows, scale)
+    }
+}
 
-  measured = batches.filter(batch => batch.samples.size > 0)
-  Model { scale, comparison: pooling.compare(measured, room) }
+// Only a reading of 0 is ever replaced, and only to give it a logarithm.
+pub spec fn keeps_values(scale: Scale, rows: [Measurement]) -> Bool {
+  (scale.shape is :exponential or scale.undetected == 0.0) and every row in rows {
+    if row.attribute == scale.attribute and row.value > 0.0 { scale.undetected <= row.value }
+  }
+}
+
+// There's one group, which has each of the attribute's readings once.
+pub spec fn are_pooled(groups: [Group], rows: [Measurement], scale: Scale) -> Bool {
+  groups is [all] and all.batch is none and is_permutation(all.fit.samples, samples_of(rows, scale))
+}
+
+// There's one group for each batch with readings of the attribute, and it has just those.
+pub spec fn are_apart(groups: [Group], rows: [Measurement], scale: Scale) -> Bool {
+  hold_their_own = every group in groups {
+    group.batch is some(name)
+      and group.fit.samples.size > 0
+      and identical(group.fit.samples, batch_samples(rows, name, scale))
+  }
+
+  hold_their_own and groups.all_distinct(group => group.batch) and every row in rows {
+    if row.attribute == scale.attribute {
+      any group in groups { group.batch == row.batch }
+    }
+  }
+}
+
+fn to_samples(rows: [Measurement], scale: Scale) -> List<Sample> {
+  claim identical(result, samples_of(rows, scale))
+
+  rows.filter(row => row.attribute == scale.attribute).map(row => Sample {
+    temperature: row.temperature,
+    day: row.day,
+    staleness: scale.staleness(max(row.value, scale.undetected)),
+  })
+}
+
+// Returns the batches that have readings of the scale's attribute.
+fn sort_into_batches(measurements: [Measurement], scale: Scale) -> List<Batch> {
+  claim every batch in result {
+    batch.samples.size > 0
+      and identical(batch.samples, batch_samples(measurements, batch.name, scale))
+  }
+
+  claim every row in measurements {
+    if row.attribute == scale.attribute {
+      any batch in result { batch.name == row.batch }
+    }
+  }
+
+  claim result.all_distinct(batch => batch.name)
+  claim is_permutation(result.flat_map(batch => batch.samples), samples_of(measurements, scale))
+
+  // Grouping comes before filtering, so that every attribute has its batches in the file's order.
+  groups = measurements.group_by(row => row.batch)
+  batches = groups.map((name, rows) => Batch { name, samples: to_samples(rows, scale) })
+  proof batches_add_up(measurements, groups, batches, scale)
+  proof filter_flat_map(batches, batch => batch.samples.size > 0, batch => batch.samples)
+  batches.filter(batch => batch.samples.size > 0)
+}
+
+fn fit_model(measurements: [Measurement], scale: Scale, room: Celsius) -> Model {
+  proved require keeps_values(scale, measurements)
+  claim identical(result.scale, scale)
+  claim are_fits_of(result.comparison.groups, result.comparison.finding, measurements, scale, room)
+
+  Model { scale, comparison: pooling.compare(sort_into_batches(measurements, scale), room) }
 }
 
 // Returns a model for each shape that one attribute's readings leave open: the one that fits
@@ -62,6 +150,12 @@ pub fn plausible_models(
   room: Celsius,
 ) -> List<Model> {
   claim result.size > 0
+  claim every model in result {
+    model.scale.attribute == attribute
+      and are_fits_of(
+        model.comparison.groups, model.comparison.finding, measurements, model.scale, room,
+      )
+  }
 
   straight = fit_model(measurements, Scale { attribute, shape: :straight }, room)
   detected = measurements.filter(row => row.attribute == attribute and row.value > 0.0)
@@ -69,10 +163,10 @@ pub fn plausible_models(
 
   // A 0 has no logarithm, but one "not detected" mustn't rule out exponential growth. By the usual
   // laboratory convention, it counts as half of the least that was detected.
-  undetected = smallest / 2.0
-  exponential = fit_model(measurements, Scale { attribute, shape: :exponential }, room, undetected)
+  logarithmic = Scale { attribute, shape: :exponential, undetected: smallest / 2.0 }
+  exponential = fit_model(measurements, logarithmic, room)
 
-  if straight.rules_out(exponential, undetected) { return [straight] }
+  if straight.rules_out(exponential) { return [straight] }
   if exponential.rules_out(straight) { return [exponential] }
   [straight, exponential]
 }
@@ -80,11 +174,12 @@ pub fn plausible_models(
 // Returns whether this model's curves are clearly closer to the readings than the rival's, even on
 // the scale that the rival was fitted on. Comparing each on its own scale, as a Box-Cox test does,
 // would take exponential growth for straight whenever its noise doesn't grow with it.
-fn Model.rules_out(self, rival: Model, undetected: F64 = 0.0) -> Bool {
+fn Model.rules_out(self, rival: Model) -> Bool {
   var squares = 0.0
   for batch, fit in @comparison.batch_fits {
     for sample in rival.comparison.batch_fits[batch].samples {
-      predicted = max(@scale.value(fit.staleness_at(sample.temperature, sample.day)), undetected)
+      value = @scale.value(fit.staleness_at(sample.temperature, sample.day))
+      predicted = max(value, rival.scale.undetected)
       squares += (sample.staleness - rival.scale.staleness(predicted)).powi(2)
     }
   }

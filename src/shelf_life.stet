@@ -42,6 +42,11 @@ pub fn estimate(measurements: [Measurement], limits: Limits, room: Celsius) -> S
       and result.covers(:vitamin, limits.vitamin)
   }
 
+  // Each is worked out from all of its own readings, for the room that was asked for.
+  claim if succeeds {
+    every found in result.assessments { found.is_from(measurements, room) }
+  }
+
   // No attribute of any batch runs out before the date.
   claim if succeeds {
     every found in result.assessments {
@@ -56,7 +61,16 @@ pub fn estimate(measurements: [Measurement], limits: Limits, room: Celsius) -> S
   }
 
   var assessments = List<Assessment>(), refusals = List<Refusal>()
-  for attribute in Attribute.all {
+  for at, attribute in Attribute.all {
+    invariant every found in assessments { found.is_from(measurements, room) }
+    invariant if refusals.is_empty() {
+      assessments.size == at and every done in 0..at {
+        assessments[done].scale.attribute == Attribute.all[done]
+          and assessments[done].limit == limits.on(Attribute.all[done])
+          and assessment.has_three_temperatures(measurements, Attribute.all[done])
+      }
+    }
+
     found = assessment.assess(measurements, attribute, limits.on(attribute), room) catch refusal {
       refusals.push(refusal)
       continue
