@@ -27,9 +27,16 @@ const slowing_level = 0.001
 // A measurement on a scale where aging is a straight rise.
 pub data Sample { temperature: Celsius, day: Amount, staleness: F64 }
 
+pub spec fn is_stored_at(samples: [Sample], temperature: Celsius) -> Bool {
+  any sample in samples { sample.day > 0.0 and sample.temperature == temperature }
+}
+
 // Returns the temperatures at which boxes were stored, in order. A box that was measured on day 0
 // was never stored, so its temperature doesn't count.
 pub fn storage_temperatures(samples: [Sample]) -> List<Celsius> {
+  claim result.all_distinct(temperature => temperature)
+  claim every temperature in result { is_stored_at(samples, temperature) }
+
   Set.of(samples.filter(sample => sample.day > 0.0).map(sample => sample.temperature))
     .keys()
     .sorted()

@@ -60,6 +60,42 @@ pub spec fn Assessment.is_from(self, measurements: [Measurement], room: Celsius)
   shape.are_fits_of(@lives.map(life => life.group), @finding, measurements, @scale, room)
 }
 
+// Says that a fit may be extrapolated: it has three storage temperatures of its own and scatter to
+// judge it by, and heat doesn't clearly slow it.
+pub spec fn is_sound(fit: arrhenius.Fit) -> Bool {
+  opaque
+  has_three_ovens = any a in fit.samples {
+    any b in fit.samples {
+      any c in fit.samples {
+        a.day > 0.0
+          and b.day > 0.0
+          and c.day > 0.0
+          and a.temperature != b.temperature
+          and a.temperature != c.temperature
+          and b.temperature != c.temperature
+      }
+    }
+  }
+
+  has_three_ovens
+    and fit.scatter.freedom > 0
+    and fit.is_slowed_by_heat() returns _
+    and not fit.is_slowed_by_heat()
+}
+
+// Says that `days` is a sound fit's cautious bound on the days to `limit`.
+pub spec fn is_bound(days: F64, fit: arrhenius.Fit, scale: Scale, limit: Limit) -> Bool {
+  opaque
+  is_sound(fit)
+    and fit.scatter.freedom > 0
+    and fit.cautious_days(scale.staleness(limit)) returns _
+    and days == fit.cautious_days(scale.staleness(limit))
+}
+
+pub spec fn Assessment.has_sound_lives(self) -> Bool {
+  every life in @lives { is_bound(life.cautious, life.group.fit, @scale, @limit) }
+}
+
 fn storage_temperatures(measurements: [Measurement], attribute: Attribute) -> List<Celsius> {
   claim every at in 0..result.size {
     every earlier in 0..at { result[earlier] != result[at] }
@@ -88,7 +124,9 @@ pub fn assess(
     result.scale.attribute == attribute and result.limit == limit
   }
 
-  claim if succeeds { result.is_from(measurements, room) }
+  claim if succeeds {
+    result.is_from(measurements, room) and result.has_sound_lives()
+  }
 
   temperatures = storage_temperatures(measurements, attribute)
   if temperatures.size < min_temperatures {
@@ -115,6 +153,8 @@ fn assess_model(model: Model, limit: Limit, is_shape_clear: Bool) -> Assessment 
     identical(result.scale, model.scale) and identical(result.finding, model.comparison.finding)
   }
 
+  claim if succeeds { result.limit == limit and result.has_sound_lives() }
+
   stale = model.scale.staleness(limit)
   lives = model.comparison.groups.map(group => {
     if objection(group.fit) is some(reason) {
@@ -133,6 +173,8 @@ fn assess_model(model: Model, limit: Limit, is_shape_clear: Bool) -> Assessment 
 
 // Returns why a fit can't be extrapolated, if it can't.
 fn objection(fit: arrhenius.Fit) -> Reason? {
+  claim if result is none { is_sound(fit) }
+
   temperatures = arrhenius.storage_temperatures(fit.samples).size
   if temperatures < min_temperatures { return :too_few_temperatures(temperatures) }
   if fit.scatter.freedom <= 0 { return :too_few_measurements }

@@ -47,6 +47,11 @@ pub fn estimate(measurements: [Measurement], limits: Limits, room: Celsius) -> S
     every found in result.assessments { found.is_from(measurements, room) }
   }
 
+  // Each life is the cautious bound of a fit that may be extrapolated, pooled or standing alone.
+  claim if succeeds {
+    every found in result.assessments { found.has_sound_lives() }
+  }
+
   // No attribute of any batch runs out before the date.
   claim if succeeds {
     every found in result.assessments {
@@ -62,7 +67,10 @@ pub fn estimate(measurements: [Measurement], limits: Limits, room: Celsius) -> S
 
   var assessments = List<Assessment>(), refusals = List<Refusal>()
   for at, attribute in Attribute.all {
-    invariant every found in assessments { found.is_from(measurements, room) }
+    invariant every found in assessments {
+      found.is_from(measurements, room) and found.has_sound_lives()
+    }
+
     invariant if refusals.is_empty() {
       assessments.size == at and every done in 0..at {
         assessments[done].scale.attribute == Attribute.all[done]
