@@ -96,6 +96,25 @@ pub spec fn Assessment.has_sound_lives(self) -> Bool {
   every life in @lives { is_bound(life.cautious, life.group.fit, @scale, @limit) }
 }
 
+// Says that `days` is no more than any group's cautious bound, in any shape that the rows leave
+// open.
+pub spec fn outlasts(
+  measurements: [Measurement],
+  attribute: Attribute,
+  limit: Limit,
+  room: Celsius,
+  days: F64,
+) -> Bool {
+  shape.plausible_models(measurements, attribute, room) returns _
+    and every model in shape.plausible_models(measurements, attribute, room) {
+      every group in model.comparison.groups {
+        group.fit.scatter.freedom > 0
+          and group.fit.cautious_days(model.scale.staleness(limit)) returns _
+          and days <= group.fit.cautious_days(model.scale.staleness(limit))
+      }
+    }
+}
+
 fn storage_temperatures(measurements: [Measurement], attribute: Attribute) -> List<Celsius> {
   claim every at in 0..result.size {
     every earlier in 0..at { result[earlier] != result[at] }
@@ -126,6 +145,11 @@ pub fn assess(
 
   claim if succeeds {
     result.is_from(measurements, room) and result.has_sound_lives()
+  }
+
+  // When both shapes fit, the shorter life is taken.
+  claim if succeeds {
+    outlasts(measurements, attribute, limit, room, result.worst().cautious)
   }
 
   temperatures = storage_temperatures(measurements, attribute)

@@ -149,7 +149,7 @@ pub fn plausible_models(
   attribute: Attribute,
   room: Celsius,
 ) -> List<Model> {
-  claim result.size > 0
+  claim result.size == 1 or result.map(model => model.scale.shape) == [:straight, :exponential]
   claim every model in result {
     model.scale.attribute == attribute
       and are_fits_of(

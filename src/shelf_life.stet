@@ -59,6 +59,13 @@ pub fn estimate(measurements: [Measurement], limits: Limits, room: Celsius) -> S
     }
   }
 
+  // Nor does it in a shape that fits too, but isn't the one that's reported.
+  claim if succeeds {
+    every found in result.assessments {
+      assessment.outlasts(measurements, found.scale.attribute, found.limit, room, F64(result.days))
+    }
+  }
+
   // The attribute that's named runs out before the day after.
   claim if succeeds {
     result.limiting.worst().cautious < F64(result.days) + 1.0
@@ -69,6 +76,16 @@ pub fn estimate(measurements: [Measurement], limits: Limits, room: Celsius) -> S
   for at, attribute in Attribute.all {
     invariant every found in assessments {
       found.is_from(measurements, room) and found.has_sound_lives()
+    }
+
+    invariant every found in assessments {
+      assessment.outlasts(
+        measurements,
+        found.scale.attribute,
+        found.limit,
+        room,
+        found.worst().cautious,
+      )
     }
 
     invariant if refusals.is_empty() {
