@@ -34,6 +34,27 @@ fn read_trial(file: cli.File?) -> List<Measurement> {
 }
 
 fn main() -> u8 {
+  // The estimate gets every row that was read, and each limit and the room from its own option.
+  claim before shelf_life.estimate(rows, given, room) {
+    last read_trial returned all_rows
+      and identical(rows, all_rows)
+      and last cli.read<Options> returned asked
+      and given.crunch == asked.min_crunch
+      and given.rancidity == asked.max_rancidity
+      and given.vitamin == asked.min_vitamin
+      and room == asked.room
+  }
+
+  // Only that estimate's report is written, so a bad row or a refusal never comes with a date.
+  claim before report.describe(described, room) {
+    last shelf_life.estimate(_, _, estimated_for) returned estimated
+      and identical(described, estimated)
+      and room == estimated_for
+  }
+
+  claim before io.write_stdout(bytes) { last report.describe returned text and bytes == text.bytes }
+  claim never uses Stdout except [io.write_stdout, cli.read, cli.report]
+
   options = cli.read<Options>("shelf-life") catch e { return cli.report(e) }
   measurements = read_trial(options.file) catch e {
     io.print_error("shelf-life: {e}")

@@ -9,6 +9,8 @@ import ./shelf_life { NoDate, ShelfLife }
 import ./trial { Attribute, Celsius }
 
 pub fn describe(life: ShelfLife, room: Celsius) -> Text {
+  claim result.starts_with("Shelf life at {degrees(room)}: {life.days} day")
+
   // `with_noun` would put a comma in the number, which a script may be reading.
   unit = if life.days == 1 { "day" } else { "days" }
   """
