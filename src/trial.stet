@@ -53,35 +53,69 @@ fn parse_celsius(cell: Str) -> Celsius? {
   Celsius.of(try Degrees.from_float(try cell.to_float(), :half_even))
 }
 
-fn parse_amount(cell: Str) -> Amount? { Amount.of(try cell.to_float()) }
+fn parse_amount(cell: Str) -> Amount? {
+  number = try cell.to_float()
+
+  // A number such as 1e-400 is too small for a float, which takes it for 0.
+  if number == 0.0 and cell.lower_ascii().cut('e').0.bytes.any(c => c is '1'..='9') { return none }
+  Amount.of(number)
+}
+
+fn parse_attribute(cell: Str) -> Attribute? { Attribute.from_name(cell.lower_ascii()) }
 
 fn parse_name(cell: Str) -> Text? {
   if cell.is_empty() { none } else { cell }
 }
 
-fn read_cell<T: Owned>(reader: csv.Reader, column: Column, parse: fn(Str) -> T?) -> T {
-  cell = reader.get(column.name) else panic("the header was checked for every column")
+// Moves to the next row that isn't blank. A spreadsheet saves an empty row as a line of commas.
+fn next_row(edit reader: csv.Reader) -> Bool {
+  while reader.next() {
+    if not reader.row.all(cell => cell.is_blank()) { return true }
+  }
+
+  false
+}
+
+fn read_header(edit reader: csv.Reader) -> List<Text> {
+  names = if next_row(edit reader) { reader.row.map(name => name.trim().lower_ascii()) } else { [] }
+  for column in Column.all {
+    count = names.count(name => name == column.name)
+    if count == 0 { fail ReadError.missing_column(column) }
+    if count > 1 {
+      fail csv.ParseError { line: reader.line, kind: :duplicate_column }
+    }
+  }
+
+  names
+}
+
+fn read_cell<T: Owned>(
+  reader: csv.Reader,
+  names: [Text],
+  column: Column,
+  parse: fn(Str) -> T?,
+) -> T {
+  at = names.find_where(name => name == column.name) else panic("the header has every column")
+  cell = reader.row[at]
   parse(cell.trim()) else fail ReadError.bad_cell(reader.line, column, cell)
 }
 
 // Columns are found by name, and any others are ignored.
 pub fn read(text: Str) -> List<Measurement> {
-  var reader = csv.named_reader(text, ',')
-  reader.rename_columns(name => name.trim().lower_ascii())
-  for column in Column.all {
-    if not reader.names.has(column.name) { fail ReadError.missing_column(column) }
-  }
+  // A `named_reader` would refuse a short blank row, or two other columns with one name.
+  var reader = csv.reader(text, ','), measurements = List<Measurement>()
+  names = read_header(edit reader)
+  while next_row(edit reader) {
+    if reader.row.size != names.size {
+      fail csv.ParseError { line: reader.line, kind: :wrong_cell_count }
+    }
 
-  var measurements = List<Measurement>()
-  while reader.next() {
-    // A spreadsheet saves an empty row as a line of commas.
-    if reader.row.all(cell => cell.is_blank()) { continue }
     measurements.push(Measurement {
-      batch: read_cell(reader, :batch, parse_name),
-      temperature: read_cell(reader, :temperature, parse_celsius),
-      day: read_cell(reader, :day, parse_amount),
-      attribute: read_cell(reader, :attribute, cell => Attribute.from_name(cell.lower_ascii())),
-      value: read_cell(reader, :value, parse_amount),
+      batch: read_cell(reader, names, :batch, parse_name),
+      temperature: read_cell(reader, names, :temperature, parse_celsius),
+      day: read_cell(reader, names, :day, parse_amount),
+      attribute: read_cell(reader, names, :attribute, parse_attribute),
+      value: read_cell(reader, names, :value, parse_amount),
     })
   }
 

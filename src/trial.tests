@@ -23,6 +23,42 @@ test "a bad number stops the reading, and its line and column are named" {
   expect read(good + "A,40,7,crunch,{cell}") fails ReadError.bad_cell(3, :value, _)
 }
 
+test "a number just outside its range isn't rounded into it, and one at either end is read" {
+  cell = each("9e-31", "1e-400", "-1e-400", "1.1e30")
+  expect read(header + "A,40,{cell},crunch,8") fails ReadError.bad_cell(2, :day, _)
+  expect read(header + "A,40,7,crunch,{cell}") fails ReadError.bad_cell(2, :value, _)
+  expect read(header + "A,{each("-100.01", "200.01")},7,crunch,8") fails ReadError.bad_cell(
+    2,
+    :temperature,
+    _,
+  )
+  rows = read(header + "A,-100,1e-30,crunch,1e30\nA,200,0,crunch,0.00E-12")
+  expect rows.map(row => (row.temperature, row.day, row.value))
+    == [(-100, 1e-30, 1e30), (200, 0.0, 0.0)]
+}
+
+test "blank rows are ignored wherever they are, and still count as lines" {
+  blank = each("", "  ", ",,", " , ,,,", ",,,,,,,")
+  text = "{blank}\n{header}{blank}\nA,40,7,crunch,8\n{blank}\n"
+  expect read(text) == read(header + "A,40,7,crunch,8")
+  expect read(text + "A,40,7,crunch,") fails ReadError.bad_cell(6, :value, _)
+}
+
+test "other columns may share a name, but one that's read may not" {
+  expect read("note,note," + header + "x,y,A,40,7,crunch,8") == read(header + "A,40,7,crunch,8")
+  expect read("Value," + header) fails csv.ParseError { line: 1, kind: :duplicate_column }
+}
+
+test "every row is read, repeats too, and a bad one stops the reading wherever it is" {
+  good = "A,40,7,crunch,8\n"
+  (before, after) = each((0, 0), (0, 3), (3, 0), (1000, 1000))
+  expect read(header + good.repeat(before + after)).size == before + after
+
+  // Rows like these are the ones that it would be tempting to skip.
+  bad = each(",40,7,crunch,8", "A,,,,", ",,,,8", "A,40,7,,8", "A,40,7", "# note", header.trim())
+  expect read(header + good.repeat(before) + "{bad}\n" + good.repeat(after)) fails _
+}
+
 test "a batch's name keeps its case, and loses the spaces around it" {
   rows = read(header + "Lot a,40,7,crunch,8\n LOT A ,40,7,crunch,8")
   expect rows.map(row => row.batch) == ["Lot a", "LOT A"]
