@@ -15,7 +15,7 @@ import ./trial { Amount, Celsius }
 const gas_constant = 0.008314462618  // kJ/(mol K)
 
 // Activation energies are in kJ/mol, and reactions in food are well below this one. Holding a fit
-// to it can only shorten a shelf life that's extrapolated to a cooler room.
+// to it overstates the rate in a cooler room, but skews the start too (see NOTES.md).
 pub const max_energy = 300.0
 
 // The chance that the true shelf life is shorter than the cautious one.

@@ -12,6 +12,15 @@ test "exact measurements give back their start, rate and energy" {
   expect (found.measured_rate_at(45) / found.rate_at(45)).is_near(1.0, 1e-6)
 }
 
+test "energies are sought up to 300, and holding a fit to that speeds up its room rate" {
+  expect fit(Recipe { energy: 295.0 }.samples(), 25).energy.is_near(295.0, 1e-4)
+  held = fit(Recipe { energy: 320.0 }.samples(), 25)
+  expect held.energy.is_near(300.0, 1e-6)
+  expect held.rate_at(25) > 0.01
+  expect fit(Recipe { energy: 320.0, temperatures: [30, 35, 40] }.samples(), 25).cautious_days(4.0)
+    < 300.0
+}
+
 test "an oven that breaks the Arrhenius equation shows in its measured rate" {
   samples = Recipe { temperatures: [45, 55] }.samples()
     + Recipe { temperatures: [35], rate: 0.02 }.samples()
@@ -55,6 +64,20 @@ test "the true shelf life is under the cautious one in about one trial in twenty
   expect 17 <= too_late <= 43
 }
 
+test "no energy on a fine grid gives a sooner life than the cautious one, even in a poor trial" {
+  set_time_limit(120s)
+  days: List<Amount> = each([0.0, 28.0], [7.0, 56.0])
+  rate = each(0.0, 0.0005, 0.002)
+  for seed in 0..100 {
+    found = fit(Recipe { rate, days, noise: 0.3, seed: u64(seed) }.samples(), 25)
+    tolerated = significance.tolerated_squares(found.scatter, 0.1)
+    cautious = found.cautious_days(4.0)
+    for step in 0..=1000 {
+      expect cautious <= 1.000001 * found.soonest_days(0.3 * F64(step), 4.0, tolerated)
+    }
+  }
+}
+
 test "an attribute that doesn't change gets no credit for the heat" {
   samples = Recipe { rate: 0.0, noise: 0.1 }.samples()
   days = fit(samples, 25).cautious_days(2.0)
@@ -75,9 +98,9 @@ test "only clear staling counts as slowed by heat" {
 
 // Returns samples that stale more slowly in the heat, by `t` standard errors. They come in pairs on
 // either side of their true curve, so that curve fits them best, and its scatter is known exactly.
-fn slowed_by(t: F64, pairs_per_oven: Int) -> List<Sample> {
+fn slowed_by(t: F64, pairs_per_oven: Int, energy: F64) -> List<Sample> {
   days = List.filled_by(pairs_per_oven, week => Amount(7.0 * F64(week)))
-  exact = Recipe { energy: -40.0, days }.samples()
+  exact = Recipe { energy, days }.samples()
 
   // The best that `fit` can do is to ignore the temperature, which adds this to the squares.
   misfit = 2.0 * Line.fit(exact.map(s => Point { x: s.day, y: s.staleness })).squares
@@ -91,8 +114,9 @@ test "slowing counts from p = 0.001 by a printed table of Student's t, in a tria
   (pairs_per_oven, t) =
     each((2, 4.781), (3, 4.073), (4, 3.819), (5, 3.690), (10, 3.470), (167, 3.300))
   room: Celsius = each(5, 25, 45)
-  expect fit(slowed_by(t + 0.002, pairs_per_oven), room).is_slowed_by_heat()
-  expect not fit(slowed_by(t - 0.002, pairs_per_oven), room).is_slowed_by_heat()
+  energy = each(-5.0, -40.0, -150.0)
+  expect fit(slowed_by(t + 0.002, pairs_per_oven, energy), room).is_slowed_by_heat()
+  expect not fit(slowed_by(t - 0.002, pairs_per_oven, energy), room).is_slowed_by_heat()
 }
 
 test "any samples give a cautious life from zero to the likeliest" (

@@ -94,6 +94,12 @@ test "three measurements fit exactly, so they can't show how far to trust them" 
   }
 }
 
+test "a fourth measurement is enough" {
+  fresh = batch("A", Recipe { temperatures: [25], days: [0.0] })
+  found = assessed(fresh + batch("A", Recipe { days: [28.0] }))
+  expect 299.0 < found.worst().cautious <= 300.0
+}
+
 test "staling that heat slows isn't extrapolated" {
   expect assessed(batch("A", Recipe { ..usual, rate: 0.1, energy: -40.0 })) fails Refusal {
     reason: :slowed_by_heat,

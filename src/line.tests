@@ -24,6 +24,11 @@ test "a level line reaches the limit only through its uncertainty" {
   expect line.first_reaches(9.0, 1.0) < 20.0
 }
 
+test "a limit counts only if it's reached within 100 years" {
+  expect through([0.0, 1.0]).first_reaches(36_524.5, 0.0).is_near(36_524.5, 1e-6)
+  expect through([0.0, 1.0]).first_reaches(36_525.5, 0.0) == F64.infinity()
+}
+
 test "points at a single x promise nothing" {
   line = Line.fit([1.0, 2.0, 3.0].map(y => Point { x: 0.1, y }))
   expect line.squares == 2.0

@@ -42,8 +42,9 @@ test "one batch is an outlier from p = 0.001, by a printed table of the F distri
 }
 
 test "rounding makes no outlier of an exact batch that was stored differently" {
-  cool = Recipe { temperatures: [30, 32, 35] }
-  hot = Recipe { temperatures: [each(55, 70)], days: [56.0] }
+  // The second energy is off the search's grid, so it isn't found exactly.
+  cool = Recipe { energy: each(80.0, 81.7), temperatures: [30, 32, 35] }
+  hot = Recipe { ..cool, temperatures: [each(55, 70)], days: [56.0] }
   expect compared(List.filled(20, cool) + [hot]).finding is :alike(_)
 }
 

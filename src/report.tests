@@ -26,6 +26,21 @@ test "a lone batch, an unclear shape and a limit that isn't reached are each poi
   expect not text.contains("\u{1b}")
 }
 
+test "batches that aren't pooled are said to differ, or to be too thin to compare" {
+  rows = Recipe { noise: 0.1 }.readings(:rancidity)
+    + Recipe { noise: 0.1, start: 2.0 }.readings(:rancidity, batch: "B")
+  found = assessment.assess(rows, :rancidity, 4.0, 25)
+  expect batch_finding(found) == "differ (p < 0.001)"
+  expect batch_finding(Assessment { ..found, finding: :different(0.1234) }) == "differ (p = 0.123)"
+  expect batch_finding(Assessment { ..found, finding: :untested }) == "too little data to compare"
+}
+
+expect explain(:refused([Refusal { attribute: :crunch, reason: :too_few_measurements }]))
+  == "No date: crunch needs at least 4 measurements."
+
+expect explain(:no_limit_reached)
+  == "No date: nothing reaches its limit in 100 years, so check the limits and the measurements."
+
 test "a long life is written in plain digits" {
   measurements = Attribute.all.flat_map(attribute => Recipe {}.readings(attribute))
   limits = shelf_life.Limits { crunch: 0.5, rancidity: 13.345, vitamin: 0.5 }

@@ -44,6 +44,27 @@ test "a reading of zero doesn't rule out exponential growth" {
   expect shapes(readings) == [:exponential]
 }
 
+test "a reading of zero counts as half of that attribute's least reading, in any batch" {
+  growth = Recipe { start: -2.0, rate: 0.004, noise: 0.03 }
+  var readings = growth.readings(:rancidity, :exponential)
+    + growth.readings(:rancidity, :exponential, "B")
+    + Recipe { start: 0.001 }.readings(:crunch)
+  readings[0].value = 0.0
+  readings[15].value = 0.1
+  [model] = plausible_models(readings, :rancidity, 25) else panic("the shape is clear")
+  expect model.comparison.batch_fits[0].samples[0].staleness == 0.05.ln()
+}
+
+test "a shape is ruled out from p = 0.05, by a printed table of Student's t" {
+  model = plausible_models(Recipe { noise: 0.1 }.readings(:rancidity), :rancidity, 25)[0]
+
+  // The rival is the same model with more scatter. There are 12 degrees of freedom, so t is 2.179.
+  t = each(2.17, 2.19)
+  var rival = copy model
+  rival.comparison.scatter.squares *= 1.0 + t * t / 12.0
+  expect model.rules_out(rival) == (t > 2.179)
+}
+
 expect shapes(Recipe { start: 0.0 }.readings(:rancidity)) == [:straight]
 expect shapes(Recipe { start: 0.0, rate: 0.0 }.readings(:rancidity)) == [:straight]
 

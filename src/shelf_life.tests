@@ -56,6 +56,10 @@ test "an attribute that's steady or improving doesn't limit the life" {
   expect outcome(lasting(-100.0, F64.infinity(), 40_000.0)) fails NoDate.no_limit_reached
 }
 
+test "a limit that's reached exactly on day 200 gives 199 days" {
+  expect outcome(lasting(200.0, 300.0, 400.0)) == (199, :crunch)
+}
+
 test "one attribute short of temperatures withholds the date" {
   short = each(Attribute.all)
   measurements =
