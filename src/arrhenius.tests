@@ -78,6 +78,13 @@ test "no energy on a fine grid gives a sooner life than the cautious one, even i
   }
 }
 
+test "plausible energies in a second stretch, away from the best, still count" {
+  // About one such trial in a thousand has one. Without it, the limit would never be reached.
+  (seed, days) = each((u64(449), 647.0), (u64(1047), 568.0))
+  found = fit(Recipe { rate: 0.0, noise: 0.3, seed }.samples(), 25)
+  expect found.cautious_days(4.0).is_near(days, 0.1)
+}
+
 test "an attribute that doesn't change gets no credit for the heat" {
   samples = Recipe { rate: 0.0, noise: 0.1 }.samples()
   days = fit(samples, 25).cautious_days(2.0)
