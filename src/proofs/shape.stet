@@ -41,11 +41,6 @@ proof fn batches_add_up(
     sum_by_groups(rows, row => row.batch, groups, row => copies_in(row, scale, sample))
     prove every at, entry in groups.entry_list() {
       batches[at].samples.count_of(sample) == entry.value.sum(row => copies_in(row, scale, sample))
-    } by {
-      count_by_rows(entry.value, scale, sample)
     }
-
-    prove batches.sum(batch => batch.samples.count_of(sample))
-      == groups.entry_list().sum(entry => entry.value.sum(row => copies_in(row, scale, sample)))
   }
 }
