@@ -40,18 +40,26 @@ For each attribute:
 The shelf life is the shortest of the three lives, rounded down.
 
 ## How far it's checked
-**Proved:**
-- No date is given unless each attribute was measured after day 0 at three different temperatures.
-- The date is no later than any cautious life that was worked out, for any attribute or batch. It's the named attribute's life, rounded down.
-- The pooling step joins batches only when their p-value is at least 0.25, and otherwise keeps a fit for each.
+**Proved,** from the rows as they were read, for every run that gives a date:
+- Each attribute was measured after day 0 at three different temperatures. So was each batch that stands alone.
+- Every reading of an attribute is in just one of its fits. Either one pooled fit has them all, or each batch with readings of it has a fit of just its own. No reading above 0 is replaced by another value.
+- Batches are pooled only if the p-value for all of them is at least 0.25, and each batch's own is at least 0.001.
+- Every fit is made for the room that was asked for, and judged against its own attribute's limit. None failed the check for staling that heat slows.
+- The date is no later than the cautious life of any of those fits. If both shapes were left open, that goes for both. It's the shortest of the reported lives, rounded down.
+- The report begins with that date. It's the only thing that the command writes to standard output, apart from help, so a refusal or a reading error never comes with a date.
+
+The proofs stop at the arithmetic. They show that the right readings go into each calculation, and that its answer is obeyed, but not that the answer is right. Nor do they show that a run finishes, or ever gives a date.
 
 **Only tested:**
-- The numbers themselves: the fits, the choice of shape, the p-values and the bounds. They're compared with exact trials, statistical tables and a separate calculation in test/reference.py, which needs Python 3.
-- That the bound is cautious. In simulated trials, it's too late about one time in twenty or less. That includes a batch that's clearly the worst, and exponential change with constant noise.
-- That a good trial does get a date, and that a batch which stands alone needs three temperatures.
-- Sorting rows into batches for the pooling step, and carrying its fits through to the date.
-- Reading the CSV, stopping at a bad row, and writing the report.
-
-**Known to fall short:** a pooled date is cautious for the average batch, and not for one that's a little worse than the trial can detect. In src/caution.tests, it's too late for that batch in 10% of trials when one of ten stales a tenth faster. When one starts nearer the limit, and lasts 30 days where the others last 36, it's too late in 26% of trials with three batches and 55% with ten.
+- The numbers themselves: the fits, which shapes are left open, the p-values, whether heat slows the staling, and the bounds. They're compared with exact trials, statistical tables and a separate calculation in test/reference.py, which needs Python 3.
+- That the bound is cautious. In simulated trials, it's too late about one time in twenty, or less often. That includes a batch that's clearly the worst, and exponential change with constant noise, where the tests allow 30 trials in 400.
+- That a clearly bad batch is found among as many as a hundred good ones.
+- That a good trial does get a date, and which attribute and batch a tie names.
+- Reading the CSV: that no row is lost, and that a bad one is noticed.
+- The rest of the report, including the line that names the limiting attribute and batch, and the exit codes.
 
 **Checked on every run:** numbers are in range as they're read, and no life is negative or NaN.
+
+**Known to fall short** (see the open questions in NOTES.md):
+- A pooled date is cautious for the average batch, and not for one that's worse by less than the trial can detect. In src/caution.tests, it's too late for that batch in 10% of trials when one of ten stales a tenth faster. When one starts nearer the limit, and lasts 30 days where the others last 36, it's too late in 26% of trials with three batches and 55% with ten.
+- Readings that follow neither shape, or don't follow the Arrhenius equation, can still get a date, and it can be too late.
