@@ -88,3 +88,14 @@ test "bad files and options are refused" with scenarios {
       == rejected("--room: must be from -100 to 200 degrees Celsius (see --help)")
   })
 }
+
+test "two ditto marks in a column of notes don't hide the worst batch" with scenarios {
+  with_tool(() => {
+    var rows = example.lines().map(row => "{row},")
+    rows[0] += "note"
+    for at in [78, 117] { rows[at] += `"` }
+    outcome = run_command(usual_limits, input: rows.join("\n"))
+    expect outcome.stdout == "" and outcome.exit_code == 2
+    expect outcome.stderr.starts_with("shelf-life: line 79: ")
+  })
+}
