@@ -77,3 +77,24 @@ test "any measurement that's written is read back" (
   expect read(header + "A,{temperature},{day},{attribute.name},{value}")
     == [Measurement { batch: "A", temperature, day, attribute, value }]
 }
+
+test "wherever stray quotes fall, every row is read or the reading stops" {
+  // Notes come first, in the middle and last, in the header and in three rows.
+  var notes = List.filled(12, "note")
+  opened = each(0..11)
+  notes[opened] = each(`"`, `"soft`)
+  notes[each(opened + 1..12)] = each(`"`, `12"`)
+  var lines: List<Text> = ["{notes[0]},batch,temperature,{notes[1]},day,attribute,value,{notes[2]}"]
+  for at in [3, 6, 9] {
+    lines.push("{notes[at]},A,40,{notes[at + 1]},{at},crunch,8,{notes[at + 2]}")
+  }
+
+  rows = read(lines.join(each("\n", "\r\n", "\n\n"))) catch _ { return }
+  expect rows.map(row => row.day) == [3.0, 6.0, 9.0]
+}
+
+test "a quoted note may have commas and several lines" {
+  note = each("soft,\nstale, dull", "a, b, c, d, e, f, g", "one\r\ntwo\r\nthree")
+  text = "{header.trim()},note\nA,40,7,crunch,8,\"{note}\"\nA,40,14,crunch,7,"
+  expect read(text) == read(header + "A,40,7,crunch,8\nA,40,14,crunch,7")
+}
