@@ -36,6 +36,7 @@ table requirement(column: Column) -> LogLine {
 pub type ReadError =
   | not_utf8
   | missing_column(Column)
+  | rows_in_quotes(line: Int)
   | bad_cell(line: Int, column: Column, cell: Text)
 
 pub ReadError is Shown {
@@ -43,6 +44,8 @@ pub ReadError is Shown {
     match self {
       :not_utf8 => "the input isn't UTF-8 text"
       :missing_column(column) => "the header has no {column.name} column"
+      :rows_in_quotes(line) =>
+        "line {line}: a quote takes in what looks like another row, so check for a stray one"
       :bad_cell(line, column, cell) =>
         "line {line}: {column.name} must be {requirement(column)}, but it is {cell}"
     }
@@ -67,10 +70,18 @@ fn parse_name(cell: Str) -> Text? {
   if cell.is_empty() { none } else { cell }
 }
 
+// Two stray quotes, such as ditto marks, are valid CSV that makes one cell of the rows between.
+fn holds_several_rows(cells: [Text]) -> Bool {
+  cells.any(cell => cell.contains("\n"))
+    and cells.join(",").lines().count(line => line.split(',').count() >= Column.all.size) > 1
+}
+
 // Moves to the next row that isn't blank. A spreadsheet saves an empty row as a line of commas.
 fn next_row(edit reader: csv.Reader) -> Bool {
   while reader.next() {
-    if not reader.row.all(cell => cell.is_blank()) { return true }
+    if reader.row.all(cell => cell.is_blank()) { continue }
+    if holds_several_rows(reader.row) { fail ReadError.rows_in_quotes(reader.line) }
+    return true
   }
 
   false

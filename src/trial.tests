@@ -82,8 +82,8 @@ test "wherever stray quotes fall, every row is read or the reading stops" {
   // Notes come first, in the middle and last, in the header and in three rows.
   var notes = List.filled(12, "note")
   opened = each(0..11)
-  notes[opened] = each(`"`, `"soft`)
-  notes[each(opened + 1..12)] = each(`"`, `12"`)
+  notes[opened] = each(`"`, `"soft`, `"soft"`)
+  notes[each(opened + 1..12)] = each(`"`, `12"`, `""`)
   var lines: List<Text> = ["{notes[0]},batch,temperature,{notes[1]},day,attribute,value,{notes[2]}"]
   for at in [3, 6, 9] {
     lines.push("{notes[at]},A,40,{notes[at + 1]},{at},crunch,8,{notes[at + 2]}")
