@@ -41,6 +41,33 @@ test "one batch is an outlier from p = 0.001, by a printed table of the F distri
   expect (comparison.finding is :different(_)) == is_outlier
 }
 
+test "a batch is an outlier just when a fit of the others shows it, however each was stored" {
+  set_time_limit(120s)
+  plans = [
+    Recipe { noise: 0.1, temperatures: [30, 35, 40] },
+    Recipe { noise: 0.1, temperatures: [35, 40, 55], days: [0.0, 7.0, 14.0] },
+    Recipe { noise: 0.1, temperatures: [55] },
+    Recipe { noise: 0.1, temperatures: [25, 35, 45], days: [90.0, 180.0, 360.0] },
+  ]
+
+  others = List.filled(12, plans[each(0..4)]) + List.filled(12, plans[0])
+  odd = Recipe { ..plans[each(0..4)], rate: 0.01 * (1.0 + 0.002 * 1.5.powi(each(0..16))) }
+  comparison = compared(each(others + [odd], [odd] + others))
+
+  rest = others.flat_map(recipe => recipe.samples())
+  own = arrhenius.fit(odd.samples(), 25).scatter
+  cost = arrhenius.fit(rest + odd.samples(), 25).scatter.squares
+    - arrhenius.fit(rest, 25).scatter.squares
+    - own.squares
+  apart = comparison.scatter
+  joined = Scatter {
+    squares: apart.squares + cost,
+    freedom: apart.freedom + odd.samples().size - own.freedom,
+  }
+
+  expect (comparison.finding is :different(_)) == (significance.p_value(joined, apart) < 0.001)
+}
+
 test "rounding makes no outlier of an exact batch that was stored differently" {
   // The second energy is off the search's grid, so it isn't found exactly.
   cool = Recipe { energy: each(80.0, 81.7), temperatures: [30, 32, 35] }
