@@ -5,7 +5,7 @@
 - **Should a fit that plainly misses its readings get a date?** It does today, unless heat clearly slows the staling, and the misfit shows only in the report's rates. Such a date can be too late. With an activation energy of 320 kJ/mol and an oven that ran 25,000 times past the limit, the fitted start was far off, and the date was four times too long.
 - **Must every cereal have all three attributes?** Taken as yes. A trial with no vitamin readings has no storage temperatures for vitamin, so it gets no date.
 - **Are the three temperatures counted for each batch?** Only when batches differ, since each then stands alone. Pooled batches count theirs together.
-- **How cautious, and how significant?** The spec gives no numbers, so these are the ones in the ICH Q1E stability guideline: a one-sided 95% bound on the average box, and batches differ when p < 0.25. That test lets many good batches hide a bad one, so they also differ when any one batch is off the pooled fit at p < 0.001, which the guideline doesn't ask for.
+- **How cautious, and how significant?** The spec gives no numbers, so these are the ones in the ICH Q1E stability guideline: a one-sided 95% bound on the average box, and batches differ when p < 0.25. That test lets many good batches hide a bad one, so they also differ when any one batch is off a fit of the others at p < 0.001, which the guideline doesn't ask for.
 - **What are the limits and the room temperature?** The limits have to be given on each run. The room is 25 °C unless it's given too.
 
 ## Rules that must always hold

@@ -34,7 +34,7 @@ It exits with 0 if it gives a date, 1 if the trial can't support one, 2 for bad 
 For each attribute:
 1. **Rate.** A starting value, a rate and an activation energy (Ea) are fitted to all temperatures at once, by least squares. An exponential change is fitted to the values' logarithms.
 2. **Shape.** Straight or exponential is ruled out if the other fits clearly better. If neither is, the one with the shorter life is used.
-3. **Batches.** An F test compares one fit for all batches with a fit for each. At p ≥ 0.25 they're pooled, unless one batch by itself is clearly (p < 0.001) off the pooled fit. Otherwise the worst decides.
+3. **Batches.** An F test compares one fit for all batches with a fit for each. At p ≥ 0.25 they're pooled, unless one batch by itself is clearly (p < 0.001) off a fit of the others. Otherwise the worst decides.
 4. **Caution.** The life is the one-sided 95% lower confidence bound, by profile likelihood, on the day that the average box reaches the limit.
 
 The shelf life is the shortest of the three lives, rounded down.

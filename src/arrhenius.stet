@@ -45,7 +45,7 @@ pub fn storage_temperatures(samples: [Sample]) -> List<Celsius> {
 fn kelvins(temperature: Celsius) -> F64 { F64(temperature) + 273.15 }
 
 // Returns how many days in the room age a box as much as one day at `temperature`.
-fn acceleration(energy: F64, temperature: Celsius, room: Celsius) -> F64 {
+pub fn acceleration(energy: F64, temperature: Celsius, room: Celsius) -> F64 {
   (energy / gas_constant * (1.0 / kelvins(room) - 1.0 / kelvins(temperature))).exp()
 }
 

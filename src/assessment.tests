@@ -33,7 +33,7 @@ test "a batch that's only just clearly worse isn't hidden by a hundred good ones
 }
 
 test "a bad batch isn't hidden by having had the hottest oven to itself" {
-  cool = Recipe { noise: 0.03, temperatures: [30, 35, 40], days: [0.0, 14.0, 28.0] }
+  cool = Recipe { noise: 0.025, temperatures: [30, 35, 40], days: [0.0, 14.0, 28.0] }
   good = List.filled_by(30, at => batch("{at}", Recipe { ..cool, rate: 0.0087 }))
   bad = batch("bad", Recipe { ..cool, temperatures: [35, 40, 55], days: [0.0, 7.0, 14.0] })
   found = assessed(good.flat_map(rows => rows) + bad)

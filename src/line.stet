@@ -37,6 +37,41 @@ pub fn Line.fit(points: [Point]) -> Line {
   Line { slope, squares: max(squares, rounding), center, count: F64(points.size), x_spread }
 }
 
+// Returns the line through all of the points that these lines were fitted to.
+pub fn Line.join(parts: [Line]) -> Line {
+  require parts.size > 0
+
+  count = math.sum_of(parts, p => p.count)
+  first = parts[0].center
+  center = Point {
+    x: first.x + math.sum_of(parts, p => p.count * (p.center.x - first.x)) / count,
+    y: first.y + math.sum_of(parts, p => p.count * (p.center.y - first.y)) / count,
+  }
+
+  x_spread = math.sum_of(parts, p => p.x_spread + p.count * (p.center.x - center.x).powi(2))
+  covariation = math.sum_of(parts, p => {
+    p.slope * p.x_spread + p.count * (p.center.x - center.x) * (p.center.y - center.y)
+  })
+
+  slope = if x_spread == 0.0 { 0.0 } else { covariation / x_spread }
+  squares = math.sum_of(parts, p => {
+    offset = p.center.y - center.y - slope * (p.center.x - center.x)
+    p.squares + p.x_spread * (p.slope - slope).powi(2) + p.count * offset.powi(2)
+  })
+
+  Line { slope, squares, center, count, x_spread }
+}
+
+// Returns the line through the same points, with each x multiplied by `factor`.
+pub fn Line.stretched(self, factor: F64) -> Line {
+  Line {
+    ..self,
+    slope: @slope / factor,
+    center: Point { x: @center.x * factor, y: @center.y },
+    x_spread: @x_spread * factor * factor,
+  }
+}
+
 pub fn Line.at(self, x: F64) -> F64 { @center.y + @slope * (x - @center.x) }
 
 // Returns the highest value at `x` of any line whose sum of squares is within `slack` of this

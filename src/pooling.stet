@@ -1,7 +1,7 @@
 // Decides whether batches stale alike, so that they can be treated as one.
 
-import math
 import ./arrhenius { Fit, Sample }
+import ./leave_out
 import ./significance { Scatter }
 import ./trial { Celsius }
 
@@ -34,24 +34,27 @@ fn judge(pooled: Fit, batch_fits: [Fit], apart: Scatter) -> Finding {
   if not (p_value >= level) { return :different(p_value) }
 
   // That test averages over the batches, so enough good ones would hide a bad one from it.
-  for own in batch_fits {
-    own_p_value = outlier_p_value(own, pooled, apart)
+  for own_p_value in outlier_p_values(pooled, batch_fits, apart) {
     if not (own_p_value >= outlier_level) { return :different(own_p_value) }
   }
 
   :alike(p_value)
 }
 
-// Returns the probability that noise alone would put one batch this far from the pooled fit.
-fn outlier_p_value(own: Fit, pooled: Fit, apart: Scatter) -> F64 {
-  misfit = math.sum_of(own.samples, sample => {
-    (sample.staleness - pooled.staleness_at(sample.temperature, sample.day)).powi(2)
-  })
+// Returns, for each batch, the probability that noise alone would put it this far from the others.
+// Its distance from the pooled fit wouldn't do, since that bends to meet a batch that had an oven
+// to itself.
+fn outlier_p_values(pooled: Fit, batch_fits: [Fit], apart: Scatter) -> List<F64> {
+  claim result.size == batch_fits.size
 
-  // Only rounding could make it cost more to pool this batch than to pool them all.
-  squares = min(apart.squares - own.scatter.squares + misfit, pooled.scatter.squares)
-  parameters = own.samples.size - own.scatter.freedom
-  significance.p_value(Scatter { squares, freedom: apart.freedom + parameters }, apart)
+  others = leave_out.squares_without_each(batch_fits.map(own => own.samples), pooled.room)
+  List.filled_by(batch_fits.size, at => {
+    own = batch_fits[at]
+    cost = pooled.scatter.squares - others[at] - own.scatter.squares
+    parameters = own.samples.size - own.scatter.freedom
+    joined = Scatter { squares: apart.squares + cost, freedom: apart.freedom + parameters }
+    significance.p_value(joined, apart)
+  })
 }
 
 // Tests one start, rate and energy for all batches against a set for each.
@@ -76,7 +79,7 @@ pub fn compare(batches: [Batch], room: Celsius) -> Comparison {
       and all.batch is none
       and identical(all.fit.samples, batches.flat_map(batch => batch.samples))
       and p_value == significance.p_value(all.fit.scatter, result.scatter)
-      and every own in result.batch_fits { outlier_p_value(own, all.fit, result.scatter) >= 0.001 }
+      and every own in outlier_p_values(all.fit, result.batch_fits, result.scatter) { own >= 0.001 }
   }
 
   separate =

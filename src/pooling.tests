@@ -35,8 +35,8 @@ test "one batch is an outlier from p = 0.001, by a printed table of the F distri
   variance = arrhenius.fit(good.samples(), 25).scatter.squares / 12.0
   (f, is_outlier) = each((5.77, false), (5.79, true))
 
-  // The pooled fit follows it a tenth of the way, and each of its 15 samples misses by the rest.
-  odd = Recipe { ..good, start: 1.0 + each(1.0, -1.0) * (3.0 * f * variance / 15.0).sqrt() / 0.9 }
+  // The variance of a gap between its 15 samples and the others' 135 is 1/15 + 1/135 = 1/13.5.
+  odd = Recipe { ..good, start: 1.0 + each(1.0, -1.0) * (3.0 * f * variance / 13.5).sqrt() }
   comparison = compared(List.filled(9, good) + [odd])
   expect (comparison.finding is :different(_)) == is_outlier
 }
