@@ -116,6 +116,15 @@ test "staling that heat slows isn't extrapolated" {
   }
 }
 
+test "an oven that dries the cereal doesn't hide the crunch that's lost in a cooler one" {
+  // In the room, crunch falls to its limit on day 50.
+  room = Recipe { start: 9.0, rate: -0.06, energy: 0.0, noise: 0.05, temperatures: [25] }
+  readings = room.readings(:crunch)
+    + Recipe { ..room, rate: -0.01, temperatures: [35] }.readings(:crunch)
+    + Recipe { ..room, rate: 0.07, temperatures: [45] }.readings(:crunch)
+  expect assess(readings, :crunch, 6.0, 25) fails Refusal { reason: :slowed_by_heat, .. }
+}
+
 test "slowing withholds the date for any attribute, shape and number of pooled batches" {
   attribute = each(Attribute.all)
   change = each(shape.Shape.all)
