@@ -103,6 +103,21 @@ test "only clear staling counts as slowed by heat" {
   }
 }
 
+test "whatever each oven's rate, heat slows staling just if a warmer oven has less of it" {
+  set_time_limit(120s)
+  temperatures: [Celsius] = [5, 35, 45, 55]
+  rates = temperatures.map(_ => each(-0.08, 0.0, 0.03, 0.1))
+  noise = each(0.0, 0.05)
+  var samples = List<Sample>(), is_slowed = false
+  for at, rate in rates {
+    oven = Recipe { rate, noise, energy: 0.0, temperatures: [temperatures[at]], seed: u64(at) }
+    samples += oven.samples()
+    if rates[..at].any(cooler => cooler > max(rate, 0.0)) { is_slowed = true }
+  }
+
+  expect fit(samples, 25).is_slowed_by_heat() == is_slowed
+}
+
 // Returns samples that stale more slowly in the heat, by `t` standard errors. They come in pairs on
 // either side of their true curve, so that curve fits them best, and its scatter is known exactly.
 fn slowed_by(t: F64, pairs_per_oven: Int, energy: F64) -> List<Sample> {
