@@ -7,6 +7,7 @@
 // is a straight line. So only the energy has to be searched for.
 
 import math
+import ./free_rates
 import ./line { Line, Point }
 import ./search
 import ./significance { Scatter }
@@ -147,6 +148,11 @@ fn Fit.soonest_days(self, energy: F64, limit: F64, tolerated: F64) -> F64 {
 pub fn Fit.is_slowed_by_heat(self) -> Bool {
   require @scatter.freedom > 0
 
+  if free_rates.fit(@samples) is some(free) and free.is_slowed_by_heat(slowing_level) {
+    return true
+  }
+
+  // A steady fall over all of the ovens may be clear, though no two of them are clearly apart.
   energy = search.lowest(-max_energy, 0.0, tried => line_for(@samples, @room, tried).squares)
   inverted = line_for(@samples, @room, energy)
   scatter = Scatter { squares: inverted.squares, freedom: @scatter.freedom }

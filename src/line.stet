@@ -7,7 +7,7 @@ import ./search
 pub const horizon = 36_525.0
 
 // Scatter below this share of the values is rounding, and mustn't decide a significance test.
-const resolution = 1e-9
+pub const resolution = 1e-9
 
 pub data Point { x: F64, y: F64 }
 

@@ -1,0 +1,88 @@
+// Fits one start, and a rate of its own for each oven:
+//
+//     staleness = start + the oven's rate * day
+//
+// That assumes nothing about heat, so it can show where the Arrhenius equation fails.
+
+import math
+import ./arrhenius { Sample }
+import ./line
+import ./significance { Scatter }
+import ./trial { Celsius }
+
+// Every variance here is a multiple of one sample's.
+data Oven {
+  temperature: Celsius,
+  rate: F64,
+  variance: F64,  // the rate's, if the start were known
+  tilt: F64,      // how far the rate falls if the start is 1 higher
+}
+
+pub type FreeRates { start: F64, start_variance: F64, ovens: List<Oven>, scatter: Scatter }
+
+// Returns the slope of the best line through 0 on day 0.
+fn slope(samples: [Sample], height: fn(Sample) -> F64) -> F64 {
+  math.sum_of(samples, s => s.day * height(s)) / math.sum_of(samples, s => s.day * s.day)
+}
+
+// Returns none if the samples are too few to find the start and the scatter too.
+pub fn fit(samples: [Sample]) -> FreeRates? {
+  fresh = samples.filter(s => s.day == 0.0)
+  stored = samples.filter(s => s.day > 0.0).group_by(s => s.temperature)
+  freedom = samples.size - stored.size - 1
+  if freedom <= 0 { return none }
+
+  // A sample counts toward the start as far as its oven's rate can't make up for a change in that.
+  var weight = F64(fresh.size), total = math.sum_of(fresh, s => s.staleness)
+  for _, own in stored {
+    if own.all(s => s.day == own[0].day) { continue }
+    tilt = slope(own, _ => 1.0)
+    weight += math.sum_of(own, s => (1.0 - tilt * s.day).powi(2))
+    total += math.sum_of(own, s => (1.0 - tilt * s.day) * s.staleness)
+  }
+
+  if weight == 0.0 { return none }
+  start = total / weight
+
+  var ovens = List<Oven>(), squares = math.sum_of(fresh, s => (s.staleness - start).powi(2))
+  for temperature, own in stored {
+    rate = slope(own, s => s.staleness - start)
+    variance = 1.0 / math.sum_of(own, s => s.day * s.day)
+    ovens.push(Oven { temperature, rate, variance, tilt: slope(own, _ => 1.0) })
+    squares += math.sum_of(own, s => (s.staleness - start - rate * s.day).powi(2))
+  }
+
+  rounding = math.sum_of(samples, s => (s.staleness * line.resolution).powi(2))
+  FreeRates {
+    start,
+    start_variance: 1.0 / weight,
+    ovens: ovens.sorted_by(oven => oven.temperature),
+    scatter: Scatter { squares: max(squares, rounding), freedom },
+  }
+}
+
+// Returns how many standard errors are significant at `level`, times one sample's error.
+fn FreeRates.margin(self, level: F64) -> F64 {
+  (significance.tolerated_squares(@scatter, level) - @scatter.squares).sqrt()
+}
+
+// Returns whether one oven clearly stales the cereal, and a warmer one clearly does so less.
+pub fn FreeRates.is_slowed_by_heat(self, level: F64) -> Bool {
+  pairs = @ovens.size * (@ovens.size - 1) / 2
+  if pairs == 0 { return false }
+
+  // Each pair is another chance for noise to look like slowing.
+  margin = @margin(level / F64(pairs))
+  for at, cool in @ovens {
+    if cool.rate <= margin * (cool.variance + cool.tilt.powi(2) * @start_variance).sqrt() {
+      continue
+    }
+
+    for warm in @ovens[at + 1..] {
+      variance = cool.variance + warm.variance + (cool.tilt - warm.tilt).powi(2) * @start_variance
+      if cool.rate - warm.rate > margin * variance.sqrt() { return true }
+    }
+  }
+
+  false
+}
