@@ -146,6 +146,28 @@ test "one batch that heat slows withholds the date, wherever it comes and howeve
   }
 }
 
+// One reaction makes the cereal rancid in the room, and another takes over in the heat.
+fn with_two_reactions(slow: Recipe, hot_energy: F64) -> List<Measurement> {
+  hot = Recipe { ..slow, start: 0.0, rate: 0.0005, energy: hot_energy, noise: 0.0 }
+  var readings = batch("A", slow)
+  for at, sample in hot.samples() { readings[at].value += sample.staleness }
+  readings
+}
+
+const half_year = Recipe {
+  ..usual,
+  rate: 0.02,
+  energy: 20.0,
+  temperatures: [25, 35, 45, 55],
+  days: [0.0, 30.0, 60.0, 90.0, 120.0, 150.0, 180.0],
+}
+
+test "the date doesn't outlast boxes that were seen to go rancid in the room" {
+  // They pass the limit on day 146.
+  days = assessed(with_two_reactions(half_year, 170.0)).worst().cautious catch _ { 0.0 }
+  expect days < 147.0
+}
+
 test "when both shapes fit, the one that reaches the limit sooner is used" {
   slight = Recipe { start: 100.0, rate: 0.005, noise: 1.0 }
   rising = assessed(batch("A", slight), 150.0)
