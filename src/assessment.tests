@@ -168,6 +168,26 @@ test "the date doesn't outlast boxes that were seen to go rancid in the room" {
   expect days < 147.0
 }
 
+test "whatever heat does, no date is well past the life of boxes in the room or a cooler store" {
+  set_time_limit(120s)
+  room: Celsius = each(25, 27)
+  (rate, energy, hot_energy) =
+    (each(0.01, 0.02), each(0.0, 20.0, 50.0, 80.0), each(80.0, 130.0, 170.0))
+
+  // With this little noise, a date that's a fifth too late is clearly so, even after 56 days.
+  slow = Recipe { ..half_year, rate, energy, noise: 0.02, days: each(half_year.days, usual.days) }
+
+  // A frozen control mustn't take the place of the boxes in the room.
+  frozen = with_two_reactions(Recipe { ..slow, temperatures: [-18], seed: 2 }, hot_energy)
+  readings = with_two_reactions(slow, hot_energy) + frozen.first_items(each(0, frozen.size))
+  found = assess(readings, :rancidity, 4.0, room) catch _ {
+    expect energy != hot_energy  // With one energy, the Arrhenius equation holds.
+    return
+  }
+
+  expect found.worst().cautious < 1.2 * 3.0 / (rate + 0.0005)
+}
+
 test "when both shapes fit, the one that reaches the limit sooner is used" {
   slight = Recipe { start: 100.0, rate: 0.005, noise: 1.0 }
   rising = assessed(batch("A", slight), 150.0)
