@@ -19,6 +19,7 @@
 ## Other rules
 - Heat is assumed not to slow staling: activation energies are sought from 0 to 300 kJ/mol. So an attribute that doesn't change in the ovens gets no credit for their heat.
 - An attribute that clearly (p < 0.001) stales more slowly when it's warmer gets no date. That may show over all of the ovens, or between any two, with the 0.001 shared among the pairs.
+- There's no date if boxes stored at the room's temperature, or cooler, at their own measured rate, clearly (p < 0.001) pass an attribute's limit before its cautious life is up. That goes for any attribute, even one that wouldn't limit the date.
 - A fit needs four measurements, since three leave no scatter to judge it by.
 - Batches with too little data to compare aren't pooled. A batch with no readings of an attribute plays no part in that attribute.
 - A limit that isn't reached in 100 years counts as never reached. If none is reached, there's no date.

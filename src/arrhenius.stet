@@ -23,7 +23,7 @@ pub const max_energy = 300.0
 const risk = 0.05
 
 // This is strict, so that the noise in a stable attribute seldom costs a trial its date.
-const slowing_level = 0.001
+const refusal_level = 0.001
 
 // A measurement on a scale where aging is a straight rise.
 pub data Sample { temperature: Celsius, day: Amount, staleness: F64 }
@@ -148,7 +148,7 @@ fn Fit.soonest_days(self, energy: F64, limit: F64, tolerated: F64) -> F64 {
 pub fn Fit.is_slowed_by_heat(self) -> Bool {
   require @scatter.freedom > 0
 
-  if free_rates.fit(@samples) is some(free) and free.is_slowed_by_heat(slowing_level) {
+  if free_rates.fit(@samples) is some(free) and free.is_slowed_by_heat(refusal_level) {
     return true
   }
 
@@ -156,5 +156,15 @@ pub fn Fit.is_slowed_by_heat(self) -> Bool {
   energy = search.lowest(-max_energy, 0.0, tried => line_for(@samples, @room, tried).squares)
   inverted = line_for(@samples, @room, energy)
   scatter = Scatter { squares: inverted.squares, freedom: @scatter.freedom }
-  inverted.slope > 0.0 and @scatter.squares > significance.tolerated_squares(scatter, slowing_level)
+  inverted.slope > 0.0 and @scatter.squares > significance.tolerated_squares(scatter, refusal_level)
+}
+
+// Returns a storage temperature, no warmer than the room, whose boxes clearly reach `limit` in less
+// than `days`. The fit can miss that, since the hottest oven weighs most in it.
+pub fn Fit.refuted_at(self, limit: F64, days: F64) -> Celsius? {
+  claim if result is some(stored) { stored <= @room }
+
+  if days == 0.0 { return none }
+  free = try free_rates.fit(@samples)
+  free.past_limit_at(limit, min(days, line.horizon), @room, refusal_level)
 }

@@ -26,7 +26,11 @@ pub data Assessment {
 // Why an attribute's measurements can't support a date. A batch is named if it had to stand alone.
 pub data Refusal { attribute: Attribute, batch: Text? = none, reason: Reason }
 
-pub type Reason = too_few_temperatures(Int) | too_few_measurements | slowed_by_heat
+pub type Reason =
+  | too_few_temperatures(Int)
+  | too_few_measurements
+  | slowed_by_heat
+  | refuted_at(Celsius)
 
 pub fn Assessment.worst(self) -> read Life {
   claim every life in @lives { result.cautious <= life.cautious }
@@ -83,13 +87,16 @@ pub spec fn is_sound(fit: arrhenius.Fit) -> Bool {
     and not fit.is_slowed_by_heat()
 }
 
-// Says that `days` is a sound fit's cautious bound on the days to `limit`.
+// Says that `days` is a sound fit's cautious bound on the days to `limit`, and that it passed the
+// check against the boxes that were kept in the room or cooler.
 pub spec fn is_bound(days: F64, fit: arrhenius.Fit, scale: Scale, limit: Limit) -> Bool {
   opaque
   is_sound(fit)
     and fit.scatter.freedom > 0
     and fit.cautious_days(scale.staleness(limit)) returns _
     and days == fit.cautious_days(scale.staleness(limit))
+    and fit.refuted_at(scale.staleness(limit), days) returns _
+    and fit.refuted_at(scale.staleness(limit), days) is none
 }
 
 pub spec fn Assessment.has_sound_lives(self) -> Bool {
@@ -179,17 +186,19 @@ fn assess_model(model: Model, limit: Limit, is_shape_clear: Bool) -> Assessment 
 
   claim if succeeds { result.limit == limit and result.has_sound_lives() }
 
+  attribute = model.scale.attribute
   stale = model.scale.staleness(limit)
   lives = model.comparison.groups.map(group => {
     if objection(group.fit) is some(reason) {
-      fail Refusal { attribute: model.scale.attribute, batch: group.batch, reason }
+      fail Refusal { attribute, batch: group.batch, reason }
     }
 
-    Life {
-      group,
-      likeliest: group.fit.likeliest_days(stale),
-      cautious: group.fit.cautious_days(stale),
+    cautious = group.fit.cautious_days(stale)
+    if group.fit.refuted_at(stale, cautious) is some(stored) {
+      fail Refusal { attribute, batch: group.batch, reason: :refuted_at(stored) }
     }
+
+    Life { group, likeliest: group.fit.likeliest_days(stale), cautious }
   })
 
   Assessment { scale: model.scale, limit, is_shape_clear, finding: model.comparison.finding, lives }

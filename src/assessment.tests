@@ -164,8 +164,10 @@ const half_year = Recipe {
 
 test "the date doesn't outlast boxes that were seen to go rancid in the room" {
   // They pass the limit on day 146.
-  days = assessed(with_two_reactions(half_year, 170.0)).worst().cautious catch _ { 0.0 }
-  expect days < 147.0
+  expect assessed(with_two_reactions(half_year, 170.0)) fails Refusal {
+    reason: :refuted_at(25),
+    ..,
+  }
 }
 
 test "whatever heat does, no date is well past the life of boxes in the room or a cooler store" {
@@ -202,7 +204,7 @@ test "an exponential loss reaches half its start after its half-life" {
 }
 
 test "a cereal that starts past its limit has no life" {
-  expect assessed(batch("A", usual), 0.5).worst().cautious == 0.0
+  expect assessed(batch("A", each(usual, half_year)), 0.5).worst().cautious == 0.0
 }
 
 test "with shape and pooling to choose too, the life is seldom too long" {

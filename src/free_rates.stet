@@ -86,3 +86,21 @@ pub fn FreeRates.is_slowed_by_heat(self, level: F64) -> Bool {
 
   false
 }
+
+// Returns the warmest temperature, up to `warmest`, whose own rate clearly takes its boxes past
+// `limit` by `day`.
+pub fn FreeRates.past_limit_at(
+  self,
+  limit: F64,
+  day: F64,
+  warmest: Celsius,
+  level: F64,
+) -> Celsius? {
+  cool = @ovens.filter(oven => oven.temperature <= warmest)
+  if cool.is_empty() { return none }
+  margin = @margin(level / F64(cool.size))
+  cool.last_where(oven => {
+    variance = day * day * oven.variance + (1.0 - oven.tilt * day).powi(2) * @start_variance
+    @start + oven.rate * day - limit > margin * variance.sqrt()
+  })?.temperature
+}

@@ -31,3 +31,15 @@ test "the start needs day 0 or two days in one oven, and the scatter needs a sam
   expect fitted(pair(35, 7.0, 1.0) + pair(35, 21.0, 2.0)).start.is_near(0.5, 1e-12)
   expect fit(pair(35, 0.0, 1.0)[..1] + pair(35, 7.0, 2.0)[..1]) is none
 }
+
+test "boxes are past a limit from p = 0.001 for each oven that counts, by the same table" {
+  t = each(5.95, 5.97)
+  free = fitted(with_rates(0.1, 0.0))
+
+  // The value on day 80 is twice that on day 40, less the start.
+  limit = 9.0 - t * (0.1 * (4.0 * 0.5 + 0.25)).sqrt()
+  found: Celsius? = if t > 5.959 { 35 } else { none }
+  expect free.past_limit_at(limit, 80.0, 35, 0.001) == found
+  expect free.past_limit_at(limit, 80.0, 45, 0.002) == found
+  expect free.past_limit_at(limit, 80.0, 34.99, 0.001) is none
+}

@@ -99,3 +99,15 @@ test "two ditto marks in a column of notes don't hide the worst batch" with scen
     expect outcome.stderr.starts_with("shelf-life: line 79: ")
   })
 }
+
+test "boxes that go rancid in the room before the date withhold it" with scenarios {
+  with_tool(() => {
+    expect run_command(usual_limits, input: example + "C,25,42,rancidity,1.9\n") == CommandResult {
+      exit_code: 1,
+      stderr: "No date: rancidity in batch C stales faster at 25 °C than the fit allows, "
+        + "so heat doesn't predict it (the batch isn't pooled with others).\n",
+    }
+
+    expect headline(usual_limits, example + "C,25,42,rancidity,1.02\n").ends_with("batch C")
+  })
+}

@@ -137,6 +137,8 @@ fn objection(refusal: Refusal) -> Text {
       "was measured after day 0 at {count.with_noun("temperature", "temperatures")}, and needs 3"
     :too_few_measurements => "needs at least 4 measurements"
     :slowed_by_heat => "stales more slowly when it's warmer, so heat doesn't predict it"
+    :refuted_at(stored) =>
+      "stales faster at {degrees(stored)} than the fit allows, so heat doesn't predict it"
   }
 
   pooling = if refusal.batch is none { "" } else { " (the batch isn't pooled with others)" }
