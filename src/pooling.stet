@@ -28,6 +28,23 @@ pub data Comparison {
   scatter: Scatter,       // what those leave unexplained
 }
 
+// Says that a pooled fit passed both tests, against the scatter of the batches' own fits.
+pub spec fn Comparison.pools_only_if_alike(self) -> Bool {
+  opaque
+  if @finding is :alike(p_value) {
+    @groups is [all]
+      and identical(@scatter.squares, @batch_fits.sum(own => own.scatter.squares))
+      and @scatter.freedom == @batch_fits.sum(own => own.scatter.freedom)
+      and significance.p_value(all.fit.scatter, @scatter) returns _
+      and 0.25 <= p_value
+      and p_value == significance.p_value(all.fit.scatter, @scatter)
+      and outlier_p_values(all.fit, @batch_fits, @scatter) returns _
+      and every own in outlier_p_values(all.fit, @batch_fits, @scatter) { own >= 0.001 }
+  } else {
+    true
+  }
+}
+
 fn judge(pooled: Fit, batch_fits: [Fit], apart: Scatter) -> Finding {
   if not (0 < apart.freedom < pooled.scatter.freedom) { return :untested }
   p_value = significance.p_value(pooled.scatter, apart)
@@ -73,24 +90,24 @@ pub fn compare(batches: [Batch], room: Celsius) -> Comparison {
     }
   }
 
-  // A pooled fit has every sample, and it's the one that passed both tests.
-  claim if result.finding is :alike(p_value) {
+  // A pooled fit has every sample.
+  claim if result.finding is :alike(_) {
     result.groups is [all]
       and all.batch is none
       and identical(all.fit.samples, batches.flat_map(batch => batch.samples))
-      and p_value == significance.p_value(all.fit.scatter, result.scatter)
-      and every own in outlier_p_values(all.fit, result.batch_fits, result.scatter) { own >= 0.001 }
   }
+
+  claim result.pools_only_if_alike()
 
   separate =
     batches.map(batch => Group { batch: batch.name, fit: arrhenius.fit(batch.samples, room) })
+  batch_fits = separate.map(group => group.fit)
   scatter = Scatter {
-    squares: separate.sum(group => group.fit.scatter.squares),
-    freedom: separate.sum(group => group.fit.scatter.freedom),
+    squares: batch_fits.sum(own => own.scatter.squares),
+    freedom: batch_fits.sum(own => own.scatter.freedom),
   }
 
   pooled = Group { batch: none, fit: arrhenius.fit(batches.flat_map(batch => batch.samples), room) }
-  batch_fits = separate.map(group => group.fit)
   finding = judge(pooled.fit, batch_fits, scatter)
   Comparison {
     finding,

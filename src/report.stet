@@ -8,8 +8,21 @@ import ./shape { Scale }
 import ./shelf_life { NoDate, ShelfLife }
 import ./trial { Attribute, Celsius }
 
+// The date, the attribute that set it, and its worst batch unless they were pooled.
+spec fn headline(life: ShelfLife, room: Celsius) -> Text {
+  plural = if life.days == 1 { "" } else { "s" }
+  batch = if life.limiting.worst().group.batch is some(name) {
+    " in batch {printf.replace_control_chars(name)}"
+  } else {
+    ""
+  }
+
+  "Shelf life at {degrees(room)}: {life.days} day{plural}\n"
+    + "Limited by: {life.limiting.scale.attribute.name}{batch}\n"
+}
+
 pub fn describe(life: ShelfLife, room: Celsius) -> Text {
-  claim result.starts_with("Shelf life at {degrees(room)}: {life.days} day")
+  claim result.starts_with(headline(life, room))
 
   // `with_noun` would put a comma in the number, which a script may be reading.
   unit = if life.days == 1 { "day" } else { "days" }

@@ -136,7 +136,7 @@ fn sort_into_batches(measurements: [Measurement], scale: Scale) -> List<Batch> {
 
 fn fit_model(measurements: [Measurement], scale: Scale, room: Celsius) -> Model {
   proved require keeps_values(scale, measurements)
-  claim identical(result.scale, scale)
+  claim identical(result.scale, scale) and result.comparison.pools_only_if_alike()
   claim are_fits_of(result.comparison.groups, result.comparison.finding, measurements, scale, room)
 
   Model { scale, comparison: pooling.compare(sort_into_batches(measurements, scale), room) }
@@ -150,6 +150,7 @@ pub fn plausible_models(
   room: Celsius,
 ) -> List<Model> {
   claim result.size == 1 or result.map(model => model.scale.shape) == [:straight, :exponential]
+  claim every model in result { model.comparison.pools_only_if_alike() }
   claim every model in result {
     model.scale.attribute == attribute
       and are_fits_of(
