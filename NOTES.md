@@ -1,10 +1,15 @@
 # Notes
 
 ## Open questions
-- **Should the date hold for the worst batch, even when the trial can't tell it from the rest?** Rules 1 and 5 aren't met for such a batch today. The spec has batches pooled unless they differ significantly, and a pooled date is cautious only for the average batch. In simulations where one batch truly lasted 30 days and the others 36, the date was too late for it in 26% of trials with three batches, and in 55% with ten. Never pooling would close this, but it shortens dates and goes against the spec, so pooling is kept.
-- **Should a fit that plainly misses its readings get a date?** It does today, unless heat clearly slows the staling, and the misfit shows only in the report's rates. Such a date can be too late. With an activation energy of 320 kJ/mol and an oven that ran 25,000 times past the limit, the fitted start was far off, and the date was four times too long.
+- **Should the date hold for the worst batch, even when the trial can't tell it from the rest?** Rules 1 and 5 aren't met for such a batch today. The spec has batches pooled unless they differ significantly, and a pooled date is cautious only for the average batch. In simulations where one batch truly lasted 30 days and the others 36, the date was too late for it in 26% of trials with three batches, and in 55% with ten. If the worse batch has the hottest oven to itself, the date can be too late for all of them: 373 days, for batches that last 300 and 345. Never pooling would close this, but it shortens dates and goes against the spec, so pooling is kept.
+- **Should a fit that plainly misses its readings get a date?** It does today, unless heat clearly slows the staling, or boxes in the room contradict it. Rules 1 and 5 aren't met then. With a second reaction that takes over in the heat, and no boxes in the room, a cereal that lasts 291 days got about 920. Checking the coolest oven as the room's boxes are checked caught that when the readings were precise, but it also refused up to a third of trials whose ovens were half a degree off, so it isn't done. A misfit can be far too early as well: crunch that bottomed out at 0 in the ovens got 0 days, for a cereal that lasts 100.
+- **How far may an oven be from its setting?** Temperatures are taken as exact. With ovens typically half a degree off, the date was too late in 12% to 42% of simulated trials, against rule 5. Given a tolerance, the bound could allow for it, with shorter dates.
+- **Should one wild reading stop the run?** It's used as it stands. In the example, typing batch C's rancidity of 2.84 as 0.284 adds so much scatter that the batches are pooled, and the date goes from 238 days to 330. An outlier test could refuse such a row, but would also refuse a box that was truly odd.
+- **Does 0 mean "not detected"?** It's taken as a measured value. With exponential rancidity that starts at 0.2, and anything under 0.3 written as 0, the date was too late in half of the simulated trials. The alternative is to ask for the detection limit, and fit such readings as lying anywhere below it.
+- **Must every batch have readings of every attribute?** Taken as no. Without batch C's rancidity rows, the example gets 298 days in place of 238, with no warning. The alternative is to give no date.
+- **Is each row a separate box?** Taken as yes. With three rows from each box, the date was too late in 16% of simulated trials. Averaging rows of one batch, oven and day would mend that, but would waste true repeats.
 - **Must every cereal have all three attributes?** Taken as yes. A trial with no vitamin readings has no storage temperatures for vitamin, so it gets no date.
-- **Are the three temperatures counted for each batch?** Only when batches differ, since each then stands alone. Pooled batches count theirs together.
+- **Are the three temperatures counted for each batch?** Only when batches differ, since each then stands alone. Pooled batches count theirs together. So a trial with one batch in each oven can get a date, though a difference between those batches looks like an effect of heat. Three that last 469, 375 and 300 days, from coolest to hottest, got about 580 days in two trials of three. Counting for each batch would refuse such trials.
 - **How cautious, and how significant?** The spec gives no numbers, so these are the ones in the ICH Q1E stability guideline: a one-sided 95% bound on the average box, and batches differ when p < 0.25. That test lets many good batches hide a bad one, so they also differ when any one batch is off a fit of the others at p < 0.001, which the guideline doesn't ask for.
 - **What are the limits and the room temperature?** The limits have to be given on each run. The room is 25 °C unless it's given too.
 

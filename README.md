@@ -26,7 +26,7 @@ A,25,0,crunch,9.00
 A,35,21,rancidity,1.08
 A,45,84,vitamin,53.7
 ```
-Temperatures are the ovens' settings, in Celsius. List each day 0 measurement once, under any temperature. Crunch, rancidity and vitamin each need measurements after day 0 at three temperatures or more.
+Temperatures are the ovens' settings, in Celsius. List each day 0 measurement once, under any temperature. Average repeated readings of one box into one row. Crunch, rancidity and vitamin each need measurements after day 0 at three temperatures or more.
 
 It exits with 0 if it gives a date, 1 if the trial can't support one, 2 for bad input or options, and 3 if the report can't be written. Reasons go to standard error.
 
@@ -36,6 +36,7 @@ For each attribute:
 2. **Shape.** Straight or exponential is ruled out if the other fits clearly better. If neither is, the one with the shorter life is used.
 3. **Batches.** An F test compares one fit for all batches with a fit for each. At p ≥ 0.25 they're pooled, unless one batch by itself is clearly (p < 0.001) off a fit of the others. Otherwise the worst decides.
 4. **Caution.** The life is the one-sided 95% lower confidence bound, by profile likelihood, on the day that the average box reaches the limit.
+5. **Cross-checks.** Each oven is also given a rate of its own. There's no date if heat clearly slows the staling, or if boxes kept in the room, or cooler, clearly reach the limit before that life is up. So it pays to keep some boxes in the room.
 
 The shelf life is the shortest of the three lives, rounded down.
 
@@ -43,23 +44,24 @@ The shelf life is the shortest of the three lives, rounded down.
 **Proved,** from the rows as they were read, for every run that gives a date:
 - Each attribute was measured after day 0 at three different temperatures. So was each batch that stands alone.
 - Every reading of an attribute is in just one of its fits. Either one pooled fit has them all, or each batch with readings of it has a fit of just its own. No reading above 0 is replaced by another value.
-- Batches are pooled only if the p-value for all of them is at least 0.25, and each batch's own is at least 0.001.
-- Every fit is made for the room that was asked for, and judged against its own attribute's limit. None failed the check for staling that heat slows.
+- Batches are pooled only if the p-value for all of them is at least 0.25, and each batch's own is at least 0.001, both against the scatter of the batches' own fits.
+- Every fit is made for the room that was asked for, and judged against its own attribute's limit. None failed the check for staling that heat slows, or the one against the room's boxes.
 - The date is no later than the cautious life of any of those fits. If both shapes were left open, that goes for both. It's the shortest of the reported lives, rounded down.
-- The report begins with that date. It's the only thing that the command writes to standard output, apart from help, so a refusal or a reading error never comes with a date.
+- The report begins with that date, the attribute that set it, and its worst batch unless they were pooled. It's the only thing that the command writes to standard output, apart from help, so a refusal or a reading error never comes with a date.
 
 The proofs stop at the arithmetic. They show that the right readings go into each calculation, and that its answer is obeyed, but not that the answer is right. Nor do they show that a run finishes, or ever gives a date.
 
 **Only tested:**
-- The numbers themselves: the fits, which shapes are left open, the p-values, whether heat slows the staling, and the bounds. They're compared with exact trials, statistical tables and a separate calculation in test/reference.py, which needs Python 3.
+- The numbers themselves: the fits, which shapes are left open, the p-values, the two cross-checks, and the bounds. They're compared with exact trials, statistical tables and a separate calculation in test/reference.py, which needs Python 3.
 - That the bound is cautious. In simulated trials, it's too late about one time in twenty, or less often. That includes a batch that's clearly the worst, and exponential change with constant noise, where the tests allow 30 trials in 400.
-- That a clearly bad batch is found among as many as a hundred good ones.
+- That a clearly bad batch is found among as many as a hundred good ones, and when it was stored differently from them.
 - That a good trial does get a date, and which attribute and batch a tie names.
 - Reading the CSV: that no row is lost, and that a bad one is noticed.
-- The rest of the report, including the line that names the limiting attribute and batch, and the exit codes.
+- The rest of the report, and the exit codes.
 
 **Checked on every run:** numbers are in range as they're read, and no life is negative or NaN.
 
 **Known to fall short** (see the open questions in NOTES.md):
-- A pooled date is cautious for the average batch, and not for one that's worse by less than the trial can detect. In src/caution.tests, it's too late for that batch in 10% of trials when one of ten stales a tenth faster. When one starts nearer the limit, and lasts 30 days where the others last 36, it's too late in 26% of trials with three batches and 55% with ten.
-- Readings that follow neither shape, or don't follow the Arrhenius equation, can still get a date, and it can be too late.
+- A pooled date is cautious for the average batch only if they shared their ovens, and not for one that's worse by less than the trial can detect. In src/caution.tests, it's too late for that batch in 10% of trials when one of ten stales a tenth faster. When one starts nearer the limit, and lasts 30 days where the others last 36, it's too late in 26% of trials with three batches and 55% with ten.
+- Readings that follow neither shape, or don't follow the Arrhenius equation, can still get a date, and it can be far too late or too early.
+- The bound doesn't allow for ovens that are off their settings, a mistyped reading, readings under a detection limit, or several rows from one box. Each can make the date too late.
