@@ -111,3 +111,26 @@ test "boxes that go rancid in the room before the date withhold it" with scenari
     expect headline(usual_limits, example + "C,25,42,rancidity,1.02\n").ends_with("batch C")
   })
 }
+
+test "a slipped decimal point withholds the date, and its line is named" with scenarios {
+  with_tool(() => {
+    expect run_command(usual_limits, input: example.replace(",2.84", ",0.284")) == CommandResult {
+      exit_code: 1,
+      stderr: "No date: line 93: rancidity in batch C looks like a slipped decimal point.\n",
+    }
+
+    // A blank line counts.
+    input = example.replace("value\n", "value\n\n").replace(",8.66", ",86.6")
+    expect run_command(usual_limits, input: input) == CommandResult {
+      exit_code: 1,
+      stderr: "No date: line 6: crunch in batch A looks like a slipped decimal point.\n",
+    }
+  })
+}
+
+test "a smaller typo is used as it stands" with scenarios {
+  with_tool(() => {
+    expect headline(usual_limits, example.replace(",2.84", ",2.48"))
+      == "Shelf life at 25 °C: 253 days; Limited by: rancidity in batch C"
+  })
+}
