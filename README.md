@@ -40,9 +40,23 @@ For each attribute:
 
 The shelf life is the shortest of the three lives, rounded down.
 
+## Slipped decimal points
+Each batch with eight readings or more of an attribute has up to two suspects: the reading farthest from its own straight fit, and the one farthest, in logarithms, from its own exponential fit. A tie goes to the first in the file. A suspect has slipped if multiplying it by ten, or dividing it by ten, and refitting lowers both fits' sums of squares, at least one to under a tenth. A 0 hasn't slipped, and what a 0 counts as stays fixed meanwhile. Nothing is corrected or dropped. There's no date, and each slipped reading is named:
+
+```text
+No date: line 93: rancidity in batch C looks like a slipped decimal point.
+```
+The rule has limits, so still check what you type:
+- It doesn't look at a batch with fewer than eight readings, or at days and temperatures.
+- Two slips in one batch's readings of an attribute can hide each other. Wide scatter, or a 0, can hide one too.
+- It misses a slip that happens to suit one of the shapes. Of the 234 possible slips in the example, it names 226. The other eight give dates that are too early, from 68 to 222 days.
+- Other typos may pass. In the example, 2.84 typed as 2.48 gives 253 days, and as 0.0284 gives 345.
+- A true reading can look slipped. With rancidity that starts at 0.5 and noise of 0.15, up to 1% of sound simulated trials were refused.
+
 ## How far it's checked
 **Proved,** from the rows as they were read, for every run that gives a date:
 - Each attribute was measured after day 0 at three different temperatures. So was each batch that stands alone.
+- The search for slipped decimal points was run for each attribute, and found none.
 - Every reading of an attribute is in just one of its fits. Either one pooled fit has them all, or each batch with readings of it has a fit of just its own. No reading above 0 is replaced by another value.
 - Batches are pooled only if the p-value for all of them is at least 0.25, and each batch's own is at least 0.001, both against the scatter of the batches' own fits.
 - Every fit is made for the room that was asked for, and judged against its own attribute's limit. None failed the check for staling that heat slows, or the one against the room's boxes.
@@ -53,6 +67,7 @@ The proofs stop at the arithmetic. They show that the right readings go into eac
 
 **Only tested:**
 - The numbers themselves: the fits, which shapes are left open, the p-values, the two cross-checks, and the bounds. They're compared with exact trials, statistical tables and a separate calculation in test/reference.py, which needs Python 3.
+- That the search for slips finds just what its rule says, and names the right lines. It's compared with a slow model of the rule.
 - That the bound is cautious. In simulated trials, it's too late about one time in twenty, or less often. That includes a batch that's clearly the worst, and exponential change with constant noise, where the tests allow 30 trials in 400.
 - That a clearly bad batch is found among as many as a hundred good ones, and when it was stored differently from them.
 - That a good trial does get a date, and which attribute and batch a tie names.
@@ -64,4 +79,4 @@ The proofs stop at the arithmetic. They show that the right readings go into eac
 **Known to fall short** (see the open questions in NOTES.md):
 - A pooled date is cautious for the average batch only if they shared their ovens, and not for one that's worse by less than the trial can detect. In src/caution.tests, it's too late for that batch in 10% of trials when one of ten stales a tenth faster. When one starts nearer the limit, and lasts 30 days where the others last 36, it's too late in 26% of trials with three batches and 55% with ten.
 - Readings that follow neither shape, or don't follow the Arrhenius equation, can still get a date, and it can be far too late or too early.
-- The bound doesn't allow for ovens that are off their settings, a mistyped reading, readings under a detection limit, or several rows from one box. Each can make the date too late.
+- The bound doesn't allow for ovens that are off their settings, a typo that isn't caught as a slip, readings under a detection limit, or several rows from one box. Each can make the date too late.

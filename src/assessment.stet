@@ -4,6 +4,7 @@ import ./arrhenius
 import ./line
 import ./pooling { Finding, Group }
 import ./shape { Model, Scale }
+import ./slips
 import ./trial { Attribute, Celsius, Measurement }
 
 const min_temperatures = 3
@@ -28,6 +29,7 @@ pub data Refusal { attribute: Attribute, batch: Text? = none, reason: Reason }
 
 pub type Reason =
   | too_few_temperatures(Int)
+  | slipped(List<Measurement>)
   | too_few_measurements
   | slowed_by_heat
   | refuted_at(Celsius)
@@ -56,6 +58,12 @@ pub spec fn has_three_temperatures(measurements: [Measurement], attribute: Attri
       }
     }
   }
+}
+
+pub spec fn has_no_slips(measurements: [Measurement], attribute: Attribute, room: Celsius) -> Bool {
+  opaque
+  slips.find(measurements, attribute, room) returns _
+    and slips.find(measurements, attribute, room).is_empty()
 }
 
 // Says that the lives come from these rows, for this room, with every reading counted once.
@@ -154,6 +162,9 @@ pub fn assess(
     result.is_from(measurements, room) and result.has_sound_lives()
   }
 
+  // No life comes from readings of which one has slipped.
+  claim if succeeds { has_no_slips(measurements, attribute, room) }
+
   // When both shapes fit, the shorter life is taken.
   claim if succeeds {
     outlasts(measurements, attribute, limit, room, result.worst().cautious)
@@ -167,6 +178,9 @@ pub fn assess(
   prove temperatures[0] != temperatures[1]
     and temperatures[0] != temperatures[2]
     and temperatures[1] != temperatures[2]
+
+  slipped = slips.find(measurements, attribute, room)
+  if not slipped.is_empty() { fail Refusal { attribute, reason: :slipped(slipped) } }
 
   // Shapes that can't be told apart in the trial may still part ways far beyond it.
   models = shape.plausible_models(measurements, attribute, room)

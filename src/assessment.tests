@@ -245,7 +245,7 @@ test "any readings are assessed or refused" (
   room: Celsius,
 ) {
   readings = rows.map(((is_first, temperature, day, value)) => {
-    Measurement { batch: "{is_first}", temperature, day, attribute, value }
+    Measurement { line: 0, batch: "{is_first}", temperature, day, attribute, value }
   })
 
   found = assess(readings, attribute, limit, room) catch _ { return }

@@ -39,6 +39,7 @@ fn lives_with(batches: Int, good: Recipe, bad: Recipe) -> List<F64> {
 
 // Returns the cautious life in each trial of an exponential change. Here the start and the noise
 // are those of the value itself, so the noise doesn't grow with it, as the fit assumes it does.
+// Noise can then take a reading so near 0 that it looks like a slip, and that trial has no life.
 fn exponential_lives(batches: Int, attribute: Attribute, truth: Recipe, limit: Limit) -> List<F64> {
   logarithms = Recipe { ..truth, start: truth.start.ln(), noise: 0.0 }
   var exact = List<Measurement>(), rng = random.new(1)
@@ -46,15 +47,23 @@ fn exponential_lives(batches: Int, attribute: Attribute, truth: Recipe, limit: L
     exact += logarithms.readings(attribute, :exponential, "{at}")
   }
 
-  List.filled_by(trials, _ => {
+  var lives = List<F64>()
+  for _ in 0..trials {
     // An instrument shows 0 for anything less.
     readings = exact.map(row => Measurement {
       ..row,
       value: max(row.value + truth.noise * rng.normal(), 0.0),
     })
 
-    assessment.assess(readings, attribute, limit, 25).worst().cautious
-  })
+    found = assessment.assess(readings, attribute, limit, 25) catch refusal {
+      expect refusal.reason is :slipped(rows) and rows.all(row => row.value < truth.start / 2.0)
+      continue
+    }
+
+    lives.push(found.worst().cautious)
+  }
+
+  lives
 }
 
 test "far from the limit, the date is seldom too late for the worst of three batches" {
@@ -117,6 +126,9 @@ test "the date is seldom too late for an exponential change with constant noise"
   )
 
   lives = exponential_lives(each(1, 3), attribute, truth, limit)
+
+  // Only the noisiest rancidity is ever taken for a slip. The count is as measured.
+  expect trials - lives.size <= if truth.noise == 0.15 { 4 } else { 0 }
   life = (limit / truth.start).ln() / truth.rate
   expect too_late(lives, life) <= about_one_in_twenty
   expect median(lives) > useful * life

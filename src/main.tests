@@ -134,3 +134,16 @@ test "a smaller typo is used as it stands" with scenarios {
       == "Shelf life at 25 °C: 253 days; Limited by: rancidity in batch C"
   })
 }
+
+test "every slip is named, by attribute and then by line" with scenarios {
+  with_tool(() => {
+    input = example.replace(",2.84", ",0.284").replace(",5.99", ",59.9") + "A,40,84,rancidity,40.1"
+    reason = "looks like a slipped decimal point"
+    expect run_command(usual_limits, input: input) == CommandResult {
+      exit_code: 1,
+      stderr: "No date: line 116: crunch in batch C {reason}.\n"
+        + "No date: line 93: rancidity in batch C {reason}.\n"
+        + "No date: line 119: rancidity in batch A {reason}.\n",
+    }
+  })
+}

@@ -40,6 +40,7 @@ pub fn Recipe.readings(
   batch: Str = "A",
 ) -> List<Measurement> {
   @samples().map(sample => Measurement {
+    line: 0,  // they come from no file
     batch,
     temperature: sample.temperature,
     day: sample.day,

@@ -6,7 +6,7 @@ import ./arrhenius
 import ./assessment { Assessment, Days, Refusal }
 import ./shape { Scale }
 import ./shelf_life { NoDate, ShelfLife }
-import ./trial { Attribute, Celsius }
+import ./trial { Attribute, Celsius, Measurement }
 
 // The date, the attribute that set it, and its worst batch unless they were pooled.
 spec fn headline(life: ShelfLife, room: Celsius) -> Text {
@@ -138,16 +138,22 @@ fn subject(attribute: Attribute, batch: Text?) -> Text {
 
 pub fn explain(no_date: NoDate) -> Text {
   match no_date {
-    :refused(refusals) => refusals.map(refusal => "No date: {objection(refusal)}.").join("\n")
+    :refused(refusals) =>
+      refusals.flat_map(refusal => objections(refusal)).map(why => "No date: {why}.").join("\n")
     :no_limit_reached =>
       "No date: nothing reaches its limit in 100 years, so check the limits and the measurements."
   }
 }
 
-fn objection(refusal: Refusal) -> Text {
+fn slip(row: Measurement) -> Text {
+  "line {row.line}: {subject(row.attribute, row.batch)} looks like a slipped decimal point"
+}
+
+fn objections(refusal: Refusal) -> List<Text> {
   problem = match refusal.reason {
     :too_few_temperatures(count) =>
       "was measured after day 0 at {count.with_noun("temperature", "temperatures")}, and needs 3"
+    :slipped(rows) => return rows.map(row => slip(row))
     :too_few_measurements => "needs at least 4 measurements"
     :slowed_by_heat => "stales more slowly when it's warmer, so heat doesn't predict it"
     :refuted_at(stored) =>
@@ -155,5 +161,5 @@ fn objection(refusal: Refusal) -> Text {
   }
 
   pooling = if refusal.batch is none { "" } else { " (the batch isn't pooled with others)" }
-  "{subject(refusal.attribute, refusal.batch)} {problem}{pooling}"
+  ["{subject(refusal.attribute, refusal.batch)} {problem}{pooling}"]
 }

@@ -100,7 +100,23 @@ pub spec fn are_apart(groups: [Group], rows: [Measurement], scale: Scale) -> Boo
   }
 }
 
-fn to_samples(rows: [Measurement], scale: Scale) -> List<Sample> {
+// Returns none if the attribute has no reading above 0.
+pub fn exponential_scale(measurements: [Measurement], attribute: Attribute) -> Scale? {
+  claim if result is some(scale) {
+    scale.attribute == attribute
+      and scale.shape is :exponential
+      and keeps_values(scale, measurements)
+  }
+
+  detected = measurements.filter(row => row.attribute == attribute and row.value > 0.0)
+  smallest = try detected.map(row => row.value).min()
+
+  // A 0 has no logarithm, but one "not detected" mustn't rule out exponential growth. By the usual
+  // laboratory convention, it counts as half of the least that was detected.
+  Scale { attribute, shape: :exponential, undetected: smallest / 2.0 }
+}
+
+pub fn to_samples(rows: [Measurement], scale: Scale) -> List<Sample> {
   claim identical(result, samples_of(rows, scale))
 
   rows.filter(row => row.attribute == scale.attribute).map(row => Sample {
@@ -159,12 +175,7 @@ pub fn plausible_models(
   }
 
   straight = fit_model(measurements, Scale { attribute, shape: :straight }, room)
-  detected = measurements.filter(row => row.attribute == attribute and row.value > 0.0)
-  smallest = detected.map(row => row.value).min() else return [straight]
-
-  // A 0 has no logarithm, but one "not detected" mustn't rule out exponential growth. By the usual
-  // laboratory convention, it counts as half of the least that was detected.
-  logarithmic = Scale { attribute, shape: :exponential, undetected: smallest / 2.0 }
+  logarithmic = exponential_scale(measurements, attribute) else return [straight]
   exponential = fit_model(measurements, logarithmic, room)
 
   if straight.rules_out(exponential) { return [straight] }

@@ -35,6 +35,11 @@ pub fn estimate(measurements: [Measurement], limits: Limits, room: Celsius) -> S
     every attribute: Attribute { assessment.has_three_temperatures(measurements, attribute) }
   }
 
+  // Nor is there one if the search for slipped decimal points finds any.
+  claim if succeeds {
+    every attribute: Attribute { assessment.has_no_slips(measurements, attribute, room) }
+  }
+
   // Every attribute is assessed, against its own limit.
   claim if succeeds {
     result.covers(:crunch, limits.crunch)
@@ -93,6 +98,7 @@ pub fn estimate(measurements: [Measurement], limits: Limits, room: Celsius) -> S
         assessments[done].scale.attribute == Attribute.all[done]
           and assessments[done].limit == limits.on(Attribute.all[done])
           and assessment.has_three_temperatures(measurements, Attribute.all[done])
+          and assessment.has_no_slips(measurements, Attribute.all[done], room)
       }
     }
 

@@ -107,3 +107,57 @@ test "just the readings that have slipped by the rule are named, in the file's o
     expect warnings(rows, attribute) == expected_warnings(rows, attribute)
   }
 }
+
+fn slipped_values(rows: [Measurement]) -> List<F64> {
+  find(rows, :rancidity, 25).map(row => row.value)
+}
+
+test "a batch needs eight readings of its own, counting day 0" {
+  count = each(7, 8)
+  var own = Recipe { noise: 0.01 }.readings(:rancidity)
+  own[0].value = 10.0
+  others = Recipe {}.readings(:rancidity, batch: "B") + Recipe {}.readings(:crunch)
+  expect slipped_values(own.first_items(count) + others).size == count - 7
+}
+
+test "of two readings that are as far from the fit, the first is the suspect" {
+  // The pair has an oven to itself, so both fits pass midway between them.
+  cool = Recipe { noise: 0.01, temperatures: [35], seed: u64(each(1..20)) }.readings(:rancidity)
+  (first, second) = each((5.0, 50.0), (50.0, 5.0))
+  pair = [first, second].map(value => Measurement { ..cool[4], temperature: 55, value })
+  expect slipped_values(cool + cool + pair) == [first]
+}
+
+test "what a 0 counts as stays fixed while the least reading is tried" {
+  var rows = Recipe { noise: 0.01 }.readings(:rancidity)
+  rows[5].value = 0.1
+  expect slipped_values(rows) == [0.1]
+
+  // If this 0 rose from 0.05 to 0.5 along with it, the exponential fit would improve tenfold.
+  rows[0].value = 0.0
+  expect slipped_values(rows) == []
+}
+
+test "a reading may be tried below what a 0 counts as" {
+  // The fresh value is 1, and the least of the others is over 8.
+  steep = Recipe { start: 0.0, rate: 0.15, energy: 0.0, days: [14.0, 21.0, 28.0, 35.0] }
+  stored = steep.readings(:rancidity, :exponential)
+  expect slipped_values([Measurement { ..stored[0], day: 0.0, value: 10.0 }] + stored) == [10.0]
+}
+
+test "a 0 hasn't slipped, and nor has any reading of an exact or steady trial" {
+  var rows = Recipe { start: each(0.0, 1.0, 9.0), rate: each(0.0, 0.01) }.readings(
+    :rancidity,
+    each(Shape.all),
+  )
+  expect slipped_values(rows) == []
+  rows[7].value = 0.0
+  expect not slipped_values(rows).has(0.0)
+}
+
+test "readings at either end of the range are tried like any others" {
+  (usual, odd) = each((1e29, 1e30), (1e-29, 1e-30), (1e30, 1.01e29), (1e-30, 9.9e-30))
+  var rows = Recipe { start: usual, rate: 0.0 }.readings(:rancidity)
+  rows[1].value = odd
+  expect slipped_values(rows) == [odd]
+}

@@ -17,6 +17,7 @@ pub type Celsius = Degrees where -100 <= it <= 200, "must be from -100 to 200 de
 pub type Amount = F64 where it == 0.0 or 1e-30 <= it <= 1e30
 
 pub data Measurement {
+  line: Int,  // where its row starts in the file
   batch: Text,
   temperature: Celsius,
   day: Amount,
@@ -122,6 +123,7 @@ pub fn read(text: Str) -> List<Measurement> {
     }
 
     measurements.push(Measurement {
+      line: reader.line,
       batch: read_cell(reader, names, :batch, parse_name),
       temperature: read_cell(reader, names, :temperature, parse_celsius),
       day: read_cell(reader, names, :day, parse_amount),

@@ -4,7 +4,14 @@ test "a spreadsheet's export is read, whatever the order and case of its columns
   text = "\u{feff}Value, Day,note,Attribute,Temperature,Batch\r\n"
     + "7.5, 3.5,soft,Crunch,37.7778,\"A, late\"\r\n,,,,,\r\n"
   expect read(text) == [
-    Measurement { batch: "A, late", temperature: 37.78, day: 3.5, attribute: :crunch, value: 7.5 },
+    Measurement {
+      line: 2,
+      batch: "A, late",
+      temperature: 37.78,
+      day: 3.5,
+      attribute: :crunch,
+      value: 7.5,
+    },
   ]
 }
 
@@ -40,7 +47,7 @@ test "a number just outside its range isn't rounded into it, and one at either e
 test "blank rows are ignored wherever they are, and still count as lines" {
   blank = each("", "  ", ",,", " , ,,,", ",,,,,,,")
   text = "{blank}\n{header}{blank}\nA,40,7,crunch,8\n{blank}\n"
-  expect read(text) == read(header + "A,40,7,crunch,8")
+  expect read(text) == [Measurement { ..read(header + "A,40,7,crunch,8")[0], line: 4 }]
   expect read(text + "A,40,7,crunch,") fails ReadError.bad_cell(6, :value, _)
 }
 
@@ -75,7 +82,7 @@ test "any measurement that's written is read back" (
   value: Amount,
 ) {
   expect read(header + "A,{temperature},{day},{attribute.name},{value}")
-    == [Measurement { batch: "A", temperature, day, attribute, value }]
+    == [Measurement { line: 2, batch: "A", temperature, day, attribute, value }]
 }
 
 test "wherever stray quotes fall, every row is read or the reading stops" {
@@ -96,5 +103,6 @@ test "wherever stray quotes fall, every row is read or the reading stops" {
 test "a quoted note may have commas and several lines" {
   note = each("soft,\nstale, dull", "a, b, c, d, e, f, g", "one\r\ntwo\r\nthree")
   text = "{header.trim()},note\nA,40,7,crunch,8,\"{note}\"\nA,40,14,crunch,7,"
-  expect read(text) == read(header + "A,40,7,crunch,8\nA,40,14,crunch,7")
+  plain = read(header + "A,40,7,crunch,8\nA,40,14,crunch,7")
+  expect read(text) == [plain[0], Measurement { ..plain[1], line: 2 + note.lines().size }]
 }
