@@ -147,3 +147,33 @@ test "every slip is named, by attribute and then by line" with scenarios {
     }
   })
 }
+
+test "a batch to each oven gives no date" with scenarios {
+  // The batches last 469, 375 and 300 days. Each was measured on day 0, and then every 21 days.
+  series = [
+    ("A", 35, "crunch", [9.02, 8.83, 8.7, 8.58, 8.42]),
+    ("A", 35, "rancidity", [0.8, 0.99, 1.19, 1.44, 1.83]),
+    ("A", 35, "vitamin", [100.2, 98.73, 97.67, 96.93, 95.41]),
+    ("B", 40, "crunch", [8.99, 8.81, 8.51, 8.32, 8.06]),
+    ("B", 40, "rancidity", [0.79, 1.26, 1.91, 2.79, 4.3]),
+    ("B", 40, "vitamin", [100.02, 97.88, 96.4, 94.91, 92.47]),
+    ("C", 45, "crunch", [8.96, 8.62, 8.25, 7.94, 7.57]),
+    ("C", 45, "rancidity", [0.8, 1.88, 4.35, 10.59, 23.97]),
+    ("C", 45, "vitamin", [100.23, 96.99, 94.15, 91.12, 88.31]),
+  ]
+
+  var input = "batch,temperature,day,attribute,value\n"
+  for (batch, oven, attribute, values) in series {
+    for at, value in values {
+      input.add("{batch},{if at == 0 { 25 } else { oven }},{21 * at},{attribute},{value}\n")
+    }
+  }
+
+  with_tool(() => {
+    reason = "has no batch that was measured after day 0 at 3 temperatures"
+    expect run_command(usual_limits, input: input) == CommandResult {
+      exit_code: 1,
+      stderr: "No date: crunch {reason}.\nNo date: rancidity {reason}.\nNo date: vitamin {reason}.\n",
+    }
+  })
+}
