@@ -45,6 +45,7 @@ spec fn is_stored(measurement: Measurement, attribute: Attribute) -> Bool {
   measurement.attribute == attribute and measurement.day > 0.0
 }
 
+// Says that one batch was itself measured at three storage temperatures.
 pub spec fn has_three_temperatures(measurements: [Measurement], attribute: Attribute) -> Bool {
   any a in measurements {
     any b in measurements {
@@ -52,6 +53,8 @@ pub spec fn has_three_temperatures(measurements: [Measurement], attribute: Attri
         is_stored(a, attribute)
           and is_stored(b, attribute)
           and is_stored(c, attribute)
+          and a.batch == b.batch
+          and a.batch == c.batch
           and a.temperature != b.temperature
           and a.temperature != c.temperature
           and b.temperature != c.temperature

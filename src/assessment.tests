@@ -96,6 +96,25 @@ test "a batch needs three temperatures of its own only if it differs" {
   }
 }
 
+test "however like batches share the ovens, they get a life just if one of them was in three" {
+  set_time_limit(120s)
+  plans: List<List<Celsius>> = [[], [35], [55], [35, 45], [45, 55], [35, 45, 55]]
+  chosen = [plans[each(0..6)], plans[each(0..6)], plans[each(0..6)]]
+  var readings = List<Measurement>()
+  for at, temperatures in chosen {
+    // Neither day 0 nor another attribute's ovens count.
+    readings += batch("{at}", Recipe { temperatures })
+      + batch("{at}", Recipe { temperatures: [25], days: [0.0] })
+      + Recipe {}.readings(:crunch, batch: "{at}")
+  }
+
+  if chosen.any(temperatures => temperatures.size == 3) {
+    expect 299.0 < assessed(readings).worst().cautious <= 300.0
+  } else {
+    expect assessed(readings) fails Refusal { batch: none, .. }
+  }
+}
+
 test "three measurements fit exactly, so they can't show how far to trust them" {
   expect assessed(batch("A", Recipe { ..usual, days: [28.0] })) fails Refusal {
     reason: :too_few_measurements,

@@ -30,7 +30,7 @@ pub fn whole_days(days: Days) -> Int? {
 }
 
 pub fn estimate(measurements: [Measurement], limits: Limits, room: Celsius) -> ShelfLife {
-  // There's no date without three storage temperatures for every attribute.
+  // There's no date unless every attribute has a batch with three storage temperatures of its own.
   claim if succeeds {
     every attribute: Attribute { assessment.has_three_temperatures(measurements, attribute) }
   }
