@@ -8,14 +8,13 @@
 - **Must every batch have readings of every attribute?** Taken as no. Without batch C's rancidity rows, the example gets 298 days in place of 238, with no warning. The alternative is to give no date.
 - **Is each row a separate box?** Taken as yes. With three rows from each box, the date was too late in 16% of simulated trials. Averaging rows of one batch, oven and day would mend that, but would waste true repeats.
 - **Must every cereal have all three attributes?** Taken as yes. A trial with no vitamin readings has no storage temperatures for vitamin, so it gets no date.
-- **Are the three temperatures counted for each batch?** Only when batches differ, since each then stands alone. Pooled batches count theirs together. So a trial with one batch in each oven can get a date, though a difference between those batches looks like an effect of heat. Three that last 469, 375 and 300 days, from coolest to hottest, got about 580 days in two trials of three. Counting for each batch would refuse such trials.
 - **How cautious, and how significant?** The spec gives no numbers, so these are the ones in the ICH Q1E stability guideline: a one-sided 95% bound on the average box, and batches differ when p < 0.25. That test lets many good batches hide a bad one, so they also differ when any one batch is off a fit of the others at p < 0.001, which the guideline doesn't ask for.
 - **What are the limits and the room temperature?** The limits have to be given on each run. The room is 25 °C unless it's given too.
 
 ## Rules that must always hold
 1. The date is never later than the first limit that my cereal reaches, and I'm told which attribute that is.
 2. Shelf life is rounded down to whole days, never up.
-3. I get no date unless crunch, rancidity and vitamin were each measured at three storage temperatures or more.
+3. I get no date unless, for each of crunch, rancidity and vitamin, one batch was itself measured at three storage temperatures or more.
 4. When my batches differ significantly, the worst one decides. Good batches never hide it.
 5. The date is cautious: the true shelf life is shorter in only about one trial in twenty.
 6. A row that can't be read stops the run. It's never skipped or guessed at.
@@ -25,6 +24,7 @@
 - Heat is assumed not to slow staling: activation energies are sought from 0 to 300 kJ/mol. So an attribute that doesn't change in the ovens gets no credit for their heat.
 - An attribute that clearly (p < 0.001) stales more slowly when it's warmer gets no date. That may show over all of the ovens, or between any two, with the 0.001 shared among the pairs.
 - There's no date if boxes stored at the room's temperature, or cooler, at their own measured rate, clearly (p < 0.001) pass an attribute's limit before its cautious life is up. That goes for any attribute, even one that wouldn't limit the date.
+- Each attribute gives the first refusal that applies: too few temperatures in all, no batch at three, slipped readings, and then the others.
 - In the search for slips, two distances from a fit are tied if they agree to one part in a million. A reading's line is the one on which its row starts, counting the header and blank lines.
 - A fit needs four measurements, since three leave no scatter to judge it by.
 - Batches with too little data to compare aren't pooled. A batch with no readings of an attribute plays no part in that attribute.

@@ -26,7 +26,7 @@ A,25,0,crunch,9.00
 A,35,21,rancidity,1.08
 A,45,84,vitamin,53.7
 ```
-Temperatures are the ovens' settings, in Celsius. List each day 0 measurement once, under any temperature. Average repeated readings of one box into one row. Crunch, rancidity and vitamin each need measurements after day 0 at three temperatures or more.
+Temperatures are the ovens' settings, in Celsius. List each day 0 measurement once, under any temperature. Average repeated readings of one box into one row. Crunch, rancidity and vitamin each need a batch that was itself measured after day 0 at three temperatures or more. Other batches may have fewer if they're pooled.
 
 It exits with 0 if it gives a date, 1 if the trial can't support one, 2 for bad input or options, and 3 if the report can't be written. Reasons go to standard error.
 
@@ -55,7 +55,7 @@ The rule has limits, so still check what you type:
 
 ## How far it's checked
 **Proved,** from the rows as they were read, for every run that gives a date:
-- Each attribute was measured after day 0 at three different temperatures. So was each batch that stands alone.
+- For each attribute, one batch was itself measured after day 0 at three different temperatures. So was each batch that stands alone.
 - The search for slipped decimal points was run for each attribute, and found none.
 - Every reading of an attribute is in just one of its fits. Either one pooled fit has them all, or each batch with readings of it has a fit of just its own. No reading above 0 is replaced by another value.
 - Batches are pooled only if the p-value for all of them is at least 0.25, and each batch's own is at least 0.001, both against the scatter of the batches' own fits.

@@ -29,6 +29,7 @@ pub data Refusal { attribute: Attribute, batch: Text? = none, reason: Reason }
 
 pub type Reason =
   | too_few_temperatures(Int)
+  | no_batch_at_three_temperatures
   | slipped(List<Measurement>)
   | too_few_measurements
   | slowed_by_heat
@@ -150,6 +151,23 @@ fn storage_temperatures(measurements: [Measurement], attribute: Attribute) -> Li
   temperatures.keys()
 }
 
+// Without such a batch, a difference between batches could pass for an effect of heat.
+fn has_batch_at_three_temperatures(measurements: [Measurement], attribute: Attribute) -> Bool {
+  claim if result { has_three_temperatures(measurements, attribute) }
+
+  for _, rows in measurements.group_by(row => row.batch) {
+    temperatures = storage_temperatures(rows, attribute)
+    if temperatures.size >= min_temperatures {
+      prove temperatures[0] != temperatures[1]
+        and temperatures[0] != temperatures[2]
+        and temperatures[1] != temperatures[2]
+      return true
+    }
+  }
+
+  false
+}
+
 pub fn assess(
   measurements: [Measurement],
   attribute: Attribute,
@@ -178,9 +196,9 @@ pub fn assess(
     fail Refusal { attribute, reason: :too_few_temperatures(temperatures.size) }
   }
 
-  prove temperatures[0] != temperatures[1]
-    and temperatures[0] != temperatures[2]
-    and temperatures[1] != temperatures[2]
+  if not has_batch_at_three_temperatures(measurements, attribute) {
+    fail Refusal { attribute, reason: :no_batch_at_three_temperatures }
+  }
 
   slipped = slips.find(measurements, attribute, room)
   if not slipped.is_empty() { fail Refusal { attribute, reason: :slipped(slipped) } }

@@ -86,7 +86,7 @@ test "two temperatures aren't enough, with a third on day 0 or for another attri
   expect assessed([]) fails Refusal { reason: :too_few_temperatures(0), .. }
 }
 
-test "a batch needs three temperatures of its own only if it differs" {
+test "a second batch needs three temperatures of its own only if it differs" {
   thin = Recipe { ..usual, temperatures: [35, 45] }
   expect assessed(batch("A", usual) + batch("B", thin)).finding is :alike(_)
   expect assessed(batch("A", usual) + batch("B", Recipe { ..thin, rate: 0.02 })) fails Refusal {
@@ -113,6 +113,24 @@ test "however like batches share the ovens, they get a life just if one of them 
   } else {
     expect assessed(readings) fails Refusal { batch: none, .. }
   }
+}
+
+test "the refusal is the first that applies" {
+  var readings = batch("A", Recipe { ..usual, rate: 0.1, energy: -10.0 })
+  expect assessed(readings) fails Refusal { reason: :slowed_by_heat, .. }
+
+  readings[2].value *= 10.0
+  expect assessed(readings) fails Refusal { reason: :slipped([_]), .. }
+
+  for edit row in readings {
+    if row.temperature == 55 { row.batch = "B" }
+  }
+
+  expect slips.find(readings, :rancidity, 25).size == 1
+  expect assessed(readings) fails Refusal { reason: :no_batch_at_three_temperatures, .. }
+
+  readings.retain(row => row.batch == "A")
+  expect assessed(readings) fails Refusal { reason: :too_few_temperatures(2), .. }
 }
 
 test "three measurements fit exactly, so they can't show how far to trust them" {

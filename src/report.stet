@@ -153,6 +153,8 @@ fn objections(refusal: Refusal) -> List<Text> {
   problem = match refusal.reason {
     :too_few_temperatures(count) =>
       "was measured after day 0 at {count.with_noun("temperature", "temperatures")}, and needs 3"
+    :no_batch_at_three_temperatures =>
+      "has no batch that was measured after day 0 at 3 temperatures"
     :slipped(rows) => return rows.map(row => slip(row))
     :too_few_measurements => "needs at least 4 measurements"
     :slowed_by_heat => "stales more slowly when it's warmer, so heat doesn't predict it"
