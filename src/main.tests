@@ -177,3 +177,34 @@ test "a batch to each oven gives no date" with scenarios {
     }
   })
 }
+
+// Returns the report's lines, as far as the first blank one.
+fn opening(input: Str) -> List<Text> {
+  outcome = run_command(usual_limits, input: input)
+  expect outcome.exit_code == 0 and outcome.stderr == ""
+  outcome.stdout.cut_text("\n\n").0.lines().map(line => "{line}")
+}
+
+test "a date says which batches it doesn't cover" with scenarios {
+  with_tool(() => {
+    expect opening(example_without(row => row.starts_with("C") and row.contains("rancidity"))) == [
+      "Shelf life at 25 °C: 298 days",
+      "Limited by: rancidity in batch B",
+      "Not covered: rancidity in batch C",
+    ]
+
+    // Batch B keeps its vitamin reading from day 0.
+    input = example_without(row => {
+      (row.starts_with("C") and not row.contains("rancidity"))
+        or (row.starts_with("B") and row.contains("vitamin") and not row.contains(",0,"))
+    })
+
+    expect opening(input) == [
+      "Shelf life at 25 °C: 238 days",
+      "Limited by: rancidity in batch C",
+      "Not covered: crunch in batch C",
+      "Not covered: vitamin in batch B",
+      "Not covered: vitamin in batch C",
+    ]
+  })
+}
