@@ -1,3 +1,4 @@
+import random
 import ./ovens { Recipe }
 
 expect three_figures(-0.00123456) == "-0.00123"
@@ -46,4 +47,45 @@ test "a long life is written in plain digits" {
   limits = shelf_life.Limits { crunch: 0.5, rancidity: 13.345, vitamin: 0.5 }
   text = describe(shelf_life.estimate(measurements, limits, 25), 25)
   expect text.starts_with("Shelf life at 25 °C: 1234 days\n")
+}
+
+type Assay = skipped | only_fresh | stored_once | full
+
+test "a date names just the batches with no reading after day 0, in order" (
+  assays: [[Assay; 3]; 3],
+  seed: u64,
+) {
+  var rng = random.new(seed), rows = List<Measurement>()
+  names = ["A", "a", "10"]
+  var unmeasured = List<(Attribute, Text)>()
+  for attribute in Attribute.all {
+    complete = rng.below(3)
+    for at, name in names {
+      assay = if at == complete { Assay.full } else { assays[Int(attribute)][at] }
+      if assay is :skipped | :only_fresh { unmeasured.push((attribute, name)) }
+      recipe = match assay {
+        :skipped => Recipe { days: [] }
+        :only_fresh => Recipe { days: [0.0] }
+        :stored_once => Recipe { temperatures: [35], days: [0.5] }
+        :full => Recipe {}
+      }
+
+      rows += recipe.readings(attribute, batch: name)
+    }
+  }
+
+  rng.shuffle(edit rows)
+  var expected = ""
+  for attribute in Attribute.all {
+    for at, row in rows {
+      is_first = rows[..at].all(earlier => earlier.batch != row.batch)
+      if is_first and unmeasured.has((attribute, row.batch)) {
+        expected.add("Not covered: {attribute.name} in batch {row.batch}\n")
+      }
+    }
+  }
+
+  limits = shelf_life.Limits { crunch: 0.5, rancidity: 4.0, vitamin: 0.5 }
+  text = describe(shelf_life.estimate(rows, limits, 25), 25)
+  expect text.lines()[2..].join("\n").cut_text("\nDays to each limit").0 == expected
 }
