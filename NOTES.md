@@ -5,7 +5,6 @@
 - **Should a fit that plainly misses its readings get a date?** It does today, unless heat clearly slows the staling, or boxes in the room contradict it. Rules 1 and 5 aren't met then. With a second reaction that takes over in the heat, and no boxes in the room, a cereal that lasts 291 days got about 920. Checking the coolest oven as the room's boxes are checked caught that when the readings were precise, but it also refused up to a third of trials whose ovens were half a degree off, so it isn't done. A misfit can be far too early as well: crunch that bottomed out at 0 in the ovens got 0 days, for a cereal that lasts 100.
 - **How far may an oven be from its setting?** Temperatures are taken as exact. With ovens typically half a degree off, the date was too late in 12% to 42% of simulated trials, against rule 5. Given a tolerance, the bound could allow for it, with shorter dates.
 - **Does 0 mean "not detected"?** It's taken as a measured value. With exponential rancidity that starts at 0.2, and anything under 0.3 written as 0, the date was too late in half of the simulated trials. The alternative is to ask for the detection limit, and fit such readings as lying anywhere below it.
-- **Must every batch have readings of every attribute?** Taken as no. Without batch C's rancidity rows, the example gets 298 days in place of 238, with no warning. The alternative is to give no date.
 - **Is each row a separate box?** Taken as yes. With three rows from each box, the date was too late in 16% of simulated trials. Averaging rows of one batch, oven and day would mend that, but would waste true repeats.
 - **Must every cereal have all three attributes?** Taken as yes. A trial with no vitamin readings has no storage temperatures for vitamin, so it gets no date.
 - **How cautious, and how significant?** The spec gives no numbers, so these are the ones in the ICH Q1E stability guideline: a one-sided 95% bound on the average box, and batches differ when p < 0.25. That test lets many good batches hide a bad one, so they also differ when any one batch is off a fit of the others at p < 0.001, which the guideline doesn't ask for.
@@ -19,6 +18,7 @@
 5. The date is cautious: the true shelf life is shorter in only about one trial in twenty.
 6. A row that can't be read stops the run. It's never skipped or guessed at.
 7. No reading is ever corrected or dropped for me. One that has slipped, by the rule in README.md, means no date.
+8. A date always names each batch and attribute that it doesn't cover, and no others.
 
 ## Other rules
 - Heat is assumed not to slow staling: activation energies are sought from 0 to 300 kJ/mol. So an attribute that doesn't change in the ovens gets no credit for their heat.
@@ -27,7 +27,7 @@
 - Each attribute gives the first refusal that applies: too few temperatures in all, no batch at three, slipped readings, and then the others.
 - In the search for slips, two distances from a fit are tied if they agree to one part in a million. A reading's line is the one on which its row starts, counting the header and blank lines.
 - A fit needs four measurements, since three leave no scatter to judge it by.
-- Batches with too little data to compare aren't pooled. A batch with no readings of an attribute plays no part in that attribute.
+- Batches with too little data to compare aren't pooled. A batch with no readings of an attribute plays no part in that attribute. One whose readings of it are all from day 0 is still compared: if it's pooled, it's named as not covered, and otherwise there's no date.
 - A limit that isn't reached in 100 years counts as never reached. If none is reached, there's no date.
 - A cereal that may be at a limit when it's fresh has a shelf life of 0 days.
 - A limit that exact data reaches exactly on day 200 gives 199 days, since the bound is always a little early.

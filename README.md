@@ -28,6 +28,8 @@ A,45,84,vitamin,53.7
 ```
 Temperatures are the ovens' settings, in Celsius. List each day 0 measurement once, under any temperature. Average repeated readings of one box into one row. Crunch, rancidity and vitamin each need a batch that was itself measured after day 0 at three temperatures or more. Other batches may have fewer if they're pooled.
 
+A date doesn't cover an attribute in a batch that has no reading of it after day 0. Each such gap gets a line directly under "Limited by", as in `Not covered: rancidity in batch C`. They're ordered by crunch, rancidity and vitamin, and then by each batch's first row.
+
 It exits with 0 if it gives a date, 1 if the trial can't support one, 2 for bad input or options, and 3 if the report can't be written. Reasons go to standard error.
 
 ## How it works
@@ -61,6 +63,7 @@ The rule has limits, so still check what you type:
 - Batches are pooled only if the p-value for all of them is at least 0.25, and each batch's own is at least 0.001, both against the scatter of the batches' own fits.
 - Every fit is made for the room that was asked for, and judged against its own attribute's limit. None failed the check for staling that heat slows, or the one against the room's boxes.
 - The date is no later than the cautious life of any of those fits. If both shapes were left open, that goes for both. It's the shortest of the reported lives, rounded down.
+- The date's list of gaps has each batch and attribute with no reading after day 0, and no others. The "Not covered" lines are made from that list.
 - The report begins with that date, the attribute that set it, and its worst batch unless they were pooled. It's the only thing that the command writes to standard output, apart from help, so a refusal or a reading error never comes with a date.
 
 The proofs stop at the arithmetic. They show that the right readings go into each calculation, and that its answer is obeyed, but not that the answer is right. Nor do they show that a run finishes, or ever gives a date.
@@ -72,6 +75,7 @@ The proofs stop at the arithmetic. They show that the right readings go into eac
 - That a clearly bad batch is found among as many as a hundred good ones, and when it was stored differently from them.
 - That a good trial does get a date, and which attribute and batch a tie names.
 - Reading the CSV: that no row is lost, and that a bad one is noticed.
+- That each gap gets one "Not covered" line, in the right words and order.
 - The rest of the report, and the exit codes.
 
 **Checked on every run:** numbers are in range as they're read, and no life is negative or NaN.

@@ -208,3 +208,24 @@ test "a date says which batches it doesn't cover" with scenarios {
     ]
   })
 }
+
+test "pooled batches with two ovens are covered, beside one with three" with scenarios {
+  with_tool(() => {
+    input = example_without(row => {
+      row.contains(",40,") and row.contains("vitamin") and not row.starts_with("A")
+    })
+
+    expect opening(input) == ["Shelf life at 25 °C: 238 days", "Limited by: rancidity in batch C"]
+    expect run_command(usual_limits, input: input).stdout.contains("at least 75   393")
+  })
+}
+
+test "a batch that was only measured fresh withholds the date if it isn't pooled" with scenarios {
+  with_tool(() => {
+    expect run_command(usual_limits, input: example + "D,25,0,rancidity,0.8\n") == CommandResult {
+      exit_code: 1,
+      stderr: "No date: rancidity in batch D was measured after day 0 at 0 temperatures, "
+        + "and needs 3 (the batch isn't pooled with others).\n",
+    }
+  })
+}

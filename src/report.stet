@@ -4,6 +4,7 @@ import printf
 import unicode
 import ./arrhenius
 import ./assessment { Assessment, Days, Refusal }
+import ./coverage { Gap }
 import ./shape { Scale }
 import ./shelf_life { NoDate, ShelfLife }
 import ./trial { Attribute, Celsius, Measurement }
@@ -21,15 +22,19 @@ spec fn headline(life: ShelfLife, room: Celsius) -> Text {
     + "Limited by: {life.limiting.scale.attribute.name}{batch}\n"
 }
 
+fn gap_lines(gaps: [Gap]) -> Text {
+  gaps.map(gap => "Not covered: {subject(gap.attribute, gap.batch)}\n").join("")
+}
+
 pub fn describe(life: ShelfLife, room: Celsius) -> Text {
-  claim result.starts_with(headline(life, room))
+  claim result.starts_with(headline(life, room) + gap_lines(life.gaps) + "\n")
 
   // `with_noun` would put a comma in the number, which a script may be reading.
   unit = if life.days == 1 { "day" } else { "days" }
   """
     Shelf life at {degrees(room)}: {life.days} {unit}
     Limited by: {subject(life.limiting.scale.attribute, life.limiting.worst().group.batch)}
-
+    {gap_lines(life.gaps)}
     Days to each limit, with 95% confidence
     {attribute_table(life.assessments)}
     Fits at {degrees(room)}

@@ -89,3 +89,7 @@ test "a date names just the batches with no reading after day 0, in order" (
   text = describe(shelf_life.estimate(rows, limits, 25), 25)
   expect text.lines()[2..].join("\n").cut_text("\nDays to each limit").0 == expected
 }
+
+// A batch's name can't add a line of its own.
+expect gap_lines([Gap { attribute: :vitamin, batch: "A\nB" }])
+  == "Not covered: vitamin in batch A\u{fffd}B\n"

@@ -1,6 +1,7 @@
 // Sets the shelf life by whichever attribute reaches its limit first.
 
 import ./assessment { Assessment, Days, Limit, Refusal }
+import ./coverage { Gap }
 import ./trial { Attribute, Celsius, Measurement }
 
 pub data Limits { crunch: Limit, rancidity: Limit, vitamin: Limit }
@@ -13,7 +14,12 @@ fn Limits.on(self, attribute: Attribute) -> Limit {
   }
 }
 
-pub data ShelfLife { days: Int, limiting: Assessment, assessments: List<Assessment> }
+pub data ShelfLife {
+  days: Int,
+  limiting: Assessment,
+  assessments: List<Assessment>,
+  gaps: List<Gap>,
+}
 
 pub type NoDate = refused(List<Refusal>) | no_limit_reached
 
@@ -77,6 +83,9 @@ pub fn estimate(measurements: [Measurement], limits: Limits, room: Celsius) -> S
       and any found in result.assessments { identical(found, result.limiting) }
   }
 
+  // The date comes with each batch and attribute that it doesn't cover, and no others.
+  claim if succeeds { coverage.are_gaps_of(result.gaps, measurements) }
+
   var assessments = List<Assessment>(), refusals = List<Refusal>()
   for at, attribute in Attribute.all {
     invariant every found in assessments {
@@ -113,5 +122,5 @@ pub fn estimate(measurements: [Measurement], limits: Limits, room: Celsius) -> S
   if not refusals.is_empty() { fail NoDate.refused(refusals) }
   limiting = assessments.min_by(found => found.worst().cautious) else panic("none was refused")
   days = whole_days(limiting.worst().cautious) else fail NoDate.no_limit_reached
-  ShelfLife { days, limiting, assessments }
+  ShelfLife { days, limiting, assessments, gaps: coverage.gaps(measurements) }
 }
