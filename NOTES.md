@@ -1,26 +1,27 @@
 # Notes
 
 ## Open questions
-- **Should the date hold for the worst batch, even when the trial can't tell it from the rest?** Rules 1 and 5 aren't met for such a batch today. The spec has batches pooled unless they differ significantly, and a pooled date is cautious only for the average batch. In simulations where one batch truly lasted 30 days and the others 36, the date was too late for it in 26% of trials with three batches, and in 55% with ten. If the worse batch has the hottest oven to itself, the date can be too late for all of them: 373 days, for batches that last 300 and 345. Never pooling would close this, but it shortens dates and goes against the spec, so pooling is kept.
-- **Should a fit that plainly misses its readings get a date?** It does today, unless heat clearly slows the staling, or boxes in the room contradict it. Rules 1 and 5 aren't met then. With a second reaction that takes over in the heat, and no boxes in the room, a cereal that lasts 291 days got about 920. Checking the coolest oven as the room's boxes are checked caught that when the readings were precise, but it also refused up to a third of trials whose ovens were half a degree off, so it isn't done. A misfit can be far too early as well: crunch that bottomed out at 0 in the ovens got 0 days, for a cereal that lasts 100.
-- **How far may an oven be from its setting?** Temperatures are taken as exact. With ovens typically half a degree off, the date was too late in 12% to 42% of simulated trials, against rule 5. Given a tolerance, the bound could allow for it, with shorter dates.
-- **Does 0 mean "not detected"?** It's taken as a measured value. With exponential rancidity that starts at 0.2, and anything under 0.3 written as 0, the date was too late in half of the simulated trials. The alternative is to ask for the detection limit, and fit such readings as lying anywhere below it.
-- **Is each row a separate box?** Taken as yes. With three rows from each box, the date was too late in 16% of simulated trials. Averaging rows of one batch, oven and day would mend that, but would waste true repeats.
-- **Must every cereal have all three attributes?** Taken as yes. A trial with no vitamin readings has no storage temperatures for vitamin, so it gets no date.
-- **How cautious, and how significant?** The spec gives no numbers, so these are the ones in the ICH Q1E stability guideline: a one-sided 95% bound on the average box, and batches differ when p < 0.25. That test lets many good batches hide a bad one, so they also differ when any one batch is off a fit of the others at p < 0.001, which the guideline doesn't ask for.
-- **What are the limits and the room temperature?** The limits have to be given on each run. The room is 25 °C unless it's given too.
+- **Should a batch that was only measured on day 0 ever cost the date?** It does when the attribute's batches aren't pooled, since it then stands alone with no storage temperatures. Adding `D,25,0,rancidity,0.8` to the example gives no date. The alternative is a date with a "Not covered" line for it, but that would leave its reading unused, against rule 7.
 
 ## Rules that must always hold
-1. The date is never later than the first limit that my cereal reaches, and I'm told which attribute that is.
+1. For readings that follow the fit, the date is never later than the first limit that my cereal reaches, and I'm told which attribute that is. When batches are pooled, that goes for the average batch.
 2. Shelf life is rounded down to whole days, never up.
 3. I get no date unless, for each of crunch, rancidity and vitamin, one batch was itself measured at three storage temperatures or more.
 4. When my batches differ significantly, the worst one decides. Good batches never hide it.
-5. The date is cautious: the true shelf life is shorter in only about one trial in twenty.
+5. For readings that follow the fit, the date is cautious: the true shelf life is shorter in only about one trial in twenty. A pooled date is cautious for the average batch.
 6. A row that can't be read stops the run. It's never skipped or guessed at.
 7. No reading is ever corrected or dropped for me. One that has slipped, by the rule in README.md, means no date.
 8. A date always names each batch and attribute that it doesn't cover, and no others.
 
 ## Other rules
+- Batches are pooled unless they differ by either of two tests: all of them together at p < 0.25, or any one against a fit of the others at p < 0.001.
+- The date is a one-sided 95% bound on the average box. That and the 0.25 are from the ICH Q1E stability guideline.
+- Temperatures are taken as exact.
+- A fit that misses its readings still gets a date, unless it fails one of the two cross-checks below: staling that heat slows, and boxes in the room.
+- A 0 is a measured value, and doesn't mean "not detected".
+- Each row is a separate box.
+- All three attributes are needed, so a trial with no vitamin readings gets no date.
+- The limits have to be given on each run. The room is 25 °C unless it's given too.
 - Heat is assumed not to slow staling: activation energies are sought from 0 to 300 kJ/mol. So an attribute that doesn't change in the ovens gets no credit for their heat.
 - An attribute that clearly (p < 0.001) stales more slowly when it's warmer gets no date. That may show over all of the ovens, or between any two, with the 0.001 shared among the pairs.
 - There's no date if boxes stored at the room's temperature, or cooler, at their own measured rate, clearly (p < 0.001) pass an attribute's limit before its cautious life is up. That goes for any attribute, even one that wouldn't limit the date.

@@ -26,7 +26,7 @@ A,25,0,crunch,9.00
 A,35,21,rancidity,1.08
 A,45,84,vitamin,53.7
 ```
-Temperatures are the ovens' settings, in Celsius. List each day 0 measurement once, under any temperature. Average repeated readings of one box into one row. Crunch, rancidity and vitamin each need a batch that was itself measured after day 0 at three temperatures or more. Other batches may have fewer if they're pooled.
+Temperatures are in Celsius, and are taken as exact, so give each oven's measured average over the trial in place of its setting. List each day 0 measurement once, under any temperature. Average repeated readings of one box into one row. Crunch, rancidity and vitamin each need a batch that was itself measured after day 0 at three temperatures or more. Other batches may have fewer if they're pooled.
 
 A date doesn't cover an attribute in a batch that has no reading of it after day 0. Each such gap gets a line directly under "Limited by", as in `Not covered: rancidity in batch C`. They're ordered by crunch, rancidity and vitamin, and then by each batch's first row.
 
@@ -80,7 +80,11 @@ The proofs stop at the arithmetic. They show that the right readings go into eac
 
 **Checked on every run:** numbers are in range as they're read, and no life is negative or NaN.
 
-**Known to fall short** (see the open questions in NOTES.md):
-- A pooled date is cautious for the average batch only if they shared their ovens, and not for one that's worse by less than the trial can detect. In src/caution.tests, it's too late for that batch in 10% of trials when one of ten stales a tenth faster. When one starts nearer the limit, and lasts 30 days where the others last 36, it's too late in 26% of trials with three batches and 55% with ten.
-- Readings that follow neither shape, or don't follow the Arrhenius equation, can still get a date, and it can be far too late or too early.
-- The bound doesn't allow for ovens that are off their settings, a typo that isn't caught as a slip, readings under a detection limit, or several rows from one box. Each can make the date too late.
+**Known to fall short:**
+- A pooled date is cautious for the average batch only if they shared their ovens, and not for one that's worse by less than the trial can detect. In src/caution.tests, it's too late for that batch in 10% of trials when one of ten stales a tenth faster. When one starts nearer the limit, and lasts 30 days where the others last 36, it's too late in 26% of trials with three batches and 55% with ten. If such a batch has the hottest oven to itself, the date can be too late for all of them: 373 days, for batches that last 300 and 345.
+- Readings that follow neither shape, or don't follow the Arrhenius equation, can still get a date, and it can be far too late or too early. With a second reaction that takes over in the heat, and no boxes in the room, a cereal that lasts 291 days got about 920. Crunch that bottomed out at 0 in the ovens got 0 days, for a cereal that lasts 100.
+- The bound doesn't allow for an error in a temperature. With ovens typically half a degree off what the file says, the date was too late in 12% to 42% of simulated trials.
+- A 0 is taken as measured. With exponential rancidity that starts at 0.2, and anything under 0.3 written as 0, the date was too late in half of the simulated trials.
+- Each row is taken as a separate box. With three rows from each box, the date was too late in 16% of simulated trials.
+- A typo that isn't caught as a slip is used as it stands, and can make the date too late.
+- A batch that's named as not covered may reach that attribute's limit before the date.
