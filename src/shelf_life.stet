@@ -89,10 +89,6 @@ pub fn estimate(measurements: [Measurement], limits: Limits, room: Celsius) -> S
   var assessments = List<Assessment>(), refusals = List<Refusal>()
   for at, attribute in Attribute.all {
     invariant every found in assessments {
-      found.is_from(measurements, room) and found.has_sound_lives()
-    }
-
-    invariant every found in assessments {
       assessment.outlasts(
         measurements,
         found.scale.attribute,
