@@ -50,7 +50,7 @@ No date: line 93: rancidity in batch C looks like a slipped decimal point.
 ```
 The rule has limits, so still check what you type:
 - It doesn't look at a batch with fewer than eight readings, or at days and temperatures.
-- Two slips in one batch's readings of an attribute can hide each other. Wide scatter, or a 0, can hide one too.
+- Two slips in one batch's readings of an attribute can hide each other: the example with 0.284 for 2.84 and 0.344 for 3.44 gets 298 days. Wide scatter, or a 0, can hide one too.
 - It misses a slip that happens to suit one of the shapes. Of the 234 possible slips in the example, it names 226. The other eight give dates that are too early, from 68 to 222 days.
 - Other typos may pass. In the example, 2.84 typed as 2.48 gives 253 days, and as 0.0284 gives 345.
 - A true reading can look slipped. With rancidity that starts at 0.5 and noise of 0.15, up to 1% of sound simulated trials were refused.
