@@ -1,7 +1,7 @@
 # Notes
 
 ## Open questions
-- **Should a batch that was only measured on day 0 ever cost the date?** It does when the attribute's batches aren't pooled, since it then stands alone with no storage temperatures. Adding `D,25,0,rancidity,0.8` to the example gives no date. The alternative is a date with a "Not covered" line for it, but that would leave its reading unused, against rule 7.
+None.
 
 ## Rules that must always hold
 1. For readings that follow the fit, the date is never later than the first limit that my cereal reaches, and I'm told which attribute that is. When batches are pooled, that goes for the average batch.
@@ -12,6 +12,8 @@
 6. A row that can't be read stops the run. It's never skipped or guessed at.
 7. No reading is ever corrected or dropped for me. One that has slipped, by the rule in README.md, means no date.
 8. A date always names each batch and attribute that it doesn't cover, and no others.
+9. A journey never makes a date later, nor does adding a leg to its end, and it never turns a refusal into a date.
+10. A journey's date is never later than any batch's cautious life on that journey, for any attribute, in any shape that's left open. Pooled batches share one cautious life.
 
 ## Other rules
 - Batches are pooled unless they differ by either of two tests: all of them together at p < 0.25, or any one against a fit of the others at p < 0.001.
@@ -29,7 +31,7 @@
 - In the search for slips, two distances from a fit are tied if they agree to one part in a million. A reading's line is the one on which its row starts, counting the header and blank lines.
 - A fit needs four measurements, since three leave no scatter to judge it by.
 - Batches with too little data to compare aren't pooled. A batch with no readings of an attribute plays no part in that attribute. One whose readings of it are all from day 0 is still compared: if it's pooled, it's named as not covered, and otherwise there's no date.
-- A limit that isn't reached in 100 years counts as never reached. If none is reached, there's no date.
+- A limit that isn't reached in 100 years counts as never reached. If none is reached without a journey, there's no date, even if one would be reached with it.
 - A cereal that may be at a limit when it's fresh has a shelf life of 0 days.
 - A limit that exact data reaches exactly on day 200 gives 199 days, since the bound is always a little early.
 - In an exact tie, the first of crunch, rancidity and vitamin is named, and the first batch in the file.
@@ -38,3 +40,5 @@
 - Temperatures in the file are rounded to 0.01 °C, and must be from -100 to 200. Days and values may have fractions, and must be 0 or from 1e-30 to 1e30.
 - Columns may come in any order. Other columns, blank rows and spaces around a cell are ignored. Case is ignored in column and attribute names, but not in batch names.
 - A quoted cell may have several lines. But if two lines of a row each have four commas, as a reading does, the run stops, since stray quotes may have joined rows.
+- A leg's days are written in digits alone, so `+7`, `7.0` and `1e1` are refused. Its temperature, like the room's, is refused if it needs more than two decimal places.
+- A leg is checked against the fits of every open shape, even one that the tables don't show. The first fit, in that refusal and in a tie, goes by shape, straight before exponential, and then by batch. Each shape has its own pooling, so a batch may be named though the tables say "pooled".
