@@ -8,6 +8,7 @@
 
 import math
 import ./free_rates
+import ./journey { Leg }
 import ./line { Line, Point }
 import ./search
 import ./significance { Scatter }
@@ -48,6 +49,22 @@ fn kelvins(temperature: Celsius) -> F64 { F64(temperature) + 273.15 }
 // Returns how many days in the room age a box as much as one day at `temperature`.
 pub fn acceleration(energy: F64, temperature: Celsius, room: Celsius) -> F64 {
   (energy / gas_constant * (1.0 / kelvins(room) - 1.0 / kelvins(temperature))).exp()
+}
+
+// A leg, with the days of age that each of its days adds beyond those of a day in the room.
+data Spell { days: F64, excess: F64 }
+
+// Returns a box's age on `day`, in days in the room. Only the excess is summed, so that a leg at
+// the room's temperature changes nothing, even by rounding.
+fn age_on(day: F64, spells: [Spell]) -> F64 {
+  var age = day, left = day
+  for spell in spells {
+    if left <= 0.0 { break }
+    age += spell.excess * min(left, spell.days)
+    left -= spell.days
+  }
+
+  age
 }
 
 fn line_for(samples: [Sample], room: Celsius, energy: F64) -> Line {
@@ -106,14 +123,39 @@ pub fn Fit.likeliest_days(self, limit: F64) -> F64 { @line.first_reaches(limit, 
 
 // Returns the lower confidence bound on those days, by profile likelihood: the soonest that `limit`
 // is reached by any start, rate and energy that fit the samples nearly as well as the best.
-pub fn Fit.cautious_days(self, limit: F64) -> F64 {
+// A box travels any `legs` first, and their days count.
+pub fn Fit.cautious_days(self, limit: F64, legs: [Leg] = []) -> F64 {
+  require @scatter.freedom > 0
+
+  @soonest_within(@leeway(), limit, legs)
+}
+
+// Returns the cautious days with none of the legs, with the first, with the first two, and so on.
+pub fn Fit.cautious_days_by_leg(self, limit: F64, legs: [Leg]) -> List<F64> {
+  require @scatter.freedom > 0
+
+  leeway = @leeway()
+  List.filled_by(legs.size + 1, count => @soonest_within(leeway, limit, legs[..count]))
+}
+
+// The sum of squares that the confidence bound tolerates, and the energies that can stay within it.
+data Leeway { tolerated: F64, low: F64, high: F64 }
+
+fn Fit.leeway(self) -> Leeway {
   require @scatter.freedom > 0
 
   // Only one side of the interval is a risk.
   tolerated = significance.tolerated_squares(@scatter, 2.0 * risk)
   (low, high) = @plausible_energies(tolerated)
-  worst = search.lowest(low, high, energy => @soonest_days(energy, limit, tolerated))
-  min(@soonest_days(worst, limit, tolerated), @soonest_days(@energy, limit, tolerated))
+  Leeway { tolerated, low, high }
+}
+
+// Each journey needs its own search: a low energy is worst in the room, but a high one may be worst
+// on a hot leg.
+fn Fit.soonest_within(self, leeway: Leeway, limit: F64, legs: [Leg]) -> F64 {
+  Leeway { tolerated, low, high } = leeway
+  worst = search.lowest(low, high, energy => @soonest_days(energy, limit, tolerated, legs))
+  min(@soonest_days(worst, limit, tolerated, legs), @soonest_days(@energy, limit, tolerated, legs))
 }
 
 // Returns the lowest and highest energies whose lines have a tolerated sum of squares.
@@ -137,10 +179,15 @@ fn Fit.is_plausible(self, energy: F64, tolerated: F64) -> Bool {
   line_for(@samples, @room, energy).squares <= tolerated
 }
 
-fn Fit.soonest_days(self, energy: F64, limit: F64, tolerated: F64) -> F64 {
+fn Fit.soonest_days(self, energy: F64, limit: F64, tolerated: F64, legs: [Leg]) -> F64 {
   tried = line_for(@samples, @room, energy)
   if tried.squares > tolerated { return F64.infinity() }
-  tried.first_reaches(limit, tolerated - tried.squares)
+  spells = legs.map(leg => Spell {
+    days: F64(leg.days),
+    excess: acceleration(energy, leg.counted_at(@room), @room) - 1.0,
+  })
+
+  tried.first_day_at(limit, tolerated - tried.squares, day => age_on(day, spells))
 }
 
 // Returns whether the samples clearly stale more slowly in the heat, against what `fit` assumes.

@@ -1,4 +1,4 @@
-import ./ovens { Recipe }
+import ./ovens { Recipe, route }
 
 // The chemist's rule of thumb: at about 53 kJ/mol, ten degrees double a rate.
 expect acceleration(52.95, 35, 25).is_near(2.0, 1e-3)
@@ -73,7 +73,7 @@ test "no energy on a fine grid gives a sooner life than the cautious one, even i
     tolerated = significance.tolerated_squares(found.scatter, 0.1)
     cautious = found.cautious_days(4.0)
     for step in 0..=1000 {
-      expect cautious <= 1.000001 * found.soonest_days(0.3 * F64(step), 4.0, tolerated)
+      expect cautious <= 1.000001 * found.soonest_days(0.3 * F64(step), 4.0, tolerated, [])
     }
   }
 }
@@ -149,4 +149,61 @@ test "any samples give a cautious life from zero to the likeliest" (
   samples = rows.map(((temperature, day, staleness)) => Sample { temperature, day, staleness })
   found = fit(samples, room)
   expect 0.0 <= found.cautious_days(limit) <= found.likeliest_days(limit)
+}
+
+test "each leg uses up life at its own rate, and the limit may come in the middle of one" {
+  // The life is 300 days in the room. It goes 2.84987 times as fast at 35 °C, and 7.60431 at 45.
+  (text, days) = each(
+    ("20@35", 300.0 - 20.0 * 1.84987),
+    ("20@35,50@5,10@45", 300.0 - 20.0 * 1.84987 - 10.0 * 6.60431),
+    ("100@45,100@35", 300.0 / 7.60431),
+    ("100@35,100@45", 100.0 + (300.0 - 284.987) / 7.60431),
+    ("301@25,100@45", 300.0),
+  )
+
+  expect fit(Recipe {}.samples(), 25).cautious_days(4.0, route(text).legs).is_near(days, 0.01)
+}
+
+test "legs that are no warmer than the room change nothing" (journey: journey.Journey, seed: u64) {
+  found = fit(Recipe { noise: 0.1, seed }.samples(), 25)
+  cool = journey.legs.map(leg => Leg { ..leg, temperature: min(leg.temperature, 25) })
+  expect found.cautious_days(4.0, cool) == found.cautious_days(4.0)
+}
+
+test "the 100 years count from packing, and not in the room's days" {
+  // In the room, the limits would be reached after 50,000 and 200,000 days.
+  found = fit(Recipe {}.samples(), 25)
+  expect found.cautious_days(501.0) == F64.infinity()
+  expect found.cautious_days(501.0, route("2040@45").legs) == F64.infinity()
+  expect found.cautious_days(501.0, route("2041@45").legs).is_near(36_520.6, 0.5)
+
+  // The second is reached during the last leg, but after 192 years.
+  expect found.cautious_days(2001.0, [Leg { days: 3650, temperature: 35 }; 20]) == F64.infinity()
+}
+
+test "on a journey too, the true life is under the cautious one in about one trial in twenty" {
+  set_time_limit(120s)
+  (text, truth) = each(("20@45", 300.0 - 20.0 * 6.60431), ("100@45", 300.0 / 7.60431))
+  var too_late = 0
+  for seed in 0..600 {
+    found = fit(Recipe { noise: 0.2, seed: u64(seed) }.samples(), 25)
+    if found.cautious_days(4.0, route(text).legs) > truth { too_late += 1 }
+  }
+
+  expect 17 <= too_late <= 43
+}
+
+test "no energy on a fine grid gives a sooner life on a journey, even in a poor trial" {
+  set_time_limit(120s)
+  days: List<Amount> = each([0.0, 28.0], [7.0, 56.0])
+  rate = each(0.0, 0.0005, 0.002, 0.01)
+  legs = route(each("12@55", "60@55", "30@40,200@55,30@30", "3650@50")).legs
+  for seed in 0..100 {
+    found = fit(Recipe { rate, days, noise: 0.3, seed: u64(seed) }.samples(), 25)
+    tolerated = significance.tolerated_squares(found.scatter, 0.1)
+    cautious = found.cautious_days(4.0, legs)
+    for step in 0..=1000 {
+      expect cautious <= 1.000001 * found.soonest_days(0.3 * F64(step), 4.0, tolerated, legs)
+    }
+  }
 }

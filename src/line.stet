@@ -87,9 +87,16 @@ fn Line.highest_at(self, x: F64, slack: F64) -> F64 {
 pub fn Line.first_reaches(self, limit: F64, slack: F64) -> F64 {
   require slack >= 0.0
 
+  @first_day_at(limit, slack, day => day)
+}
+
+// The same, in days, where x rises from 0 as `x_on(day)`. The horizon is on the days, and not on x.
+pub fn Line.first_day_at(self, limit: F64, slack: F64, x_on: fn(F64) -> F64) -> F64 {
+  require slack >= 0.0
+
   if @highest_at(0.0, slack) >= limit { return 0.0 }
 
   // The band is convex, so if it starts under the limit, it crosses at most once.
-  if @highest_at(horizon, slack) < limit { return F64.infinity() }
-  search.edge(0.0, horizon, x => @highest_at(x, slack) < limit)
+  if @highest_at(x_on(horizon), slack) < limit { return F64.infinity() }
+  search.edge(0.0, horizon, day => @highest_at(x_on(day), slack) < limit)
 }

@@ -2,6 +2,7 @@
 
 import random
 import ./arrhenius { Sample }
+import ./journey { Journey }
 import ./shape { Shape }
 import ./trial { Amount, Attribute, Celsius, Measurement }
 
@@ -48,3 +49,5 @@ pub fn Recipe.readings(
     value: if change is :exponential { sample.staleness.exp() } else { sample.staleness },
   })
 }
+
+pub fn route(text: Str) -> Journey { Journey.read(text) else panic("a test's journey is valid") }
