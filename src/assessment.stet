@@ -19,7 +19,7 @@ pub data Life { group: Group, likeliest: Days, cautious: Days }
 pub data Assessment {
   scale: Scale,
   limit: Limit,
-  is_shape_clear: Bool,  // if not, this is the shape that gave the shorter life
+  models: List<Model>,  // each shape that's left open, of which `scale` gave the shorter life
   finding: Finding,
   lives: List<Life>,
 } where lives.size > 0
@@ -34,6 +34,8 @@ pub type Reason =
   | too_few_measurements
   | slowed_by_heat
   | refuted_at(Celsius)
+
+pub fn Assessment.is_shape_clear(self) -> Bool { @models.size == 1 }
 
 pub fn Assessment.worst(self) -> read Life {
   claim every life in @lives { result.cautious <= life.cautious }
@@ -205,11 +207,11 @@ pub fn assess(
 
   // Shapes that can't be told apart in the trial may still part ways far beyond it.
   models = shape.plausible_models(measurements, attribute, room)
-  candidates = models.map(model => assess_model(model, limit, is_shape_clear: models.size == 1))
+  candidates = models.map(model => assess_model(model, limit, models))
   candidates.min_by(candidate => candidate.worst().cautious) else panic("some shape is plausible")
 }
 
-fn assess_model(model: Model, limit: Limit, is_shape_clear: Bool) -> Assessment {
+fn assess_model(model: Model, limit: Limit, models: [Model]) -> Assessment {
   // No batch is left out.
   claim if succeeds {
     identical(result.lives.map(life => life.group), model.comparison.groups)
@@ -236,7 +238,7 @@ fn assess_model(model: Model, limit: Limit, is_shape_clear: Bool) -> Assessment 
     Life { group, likeliest: group.fit.likeliest_days(stale), cautious }
   })
 
-  Assessment { scale: model.scale, limit, is_shape_clear, finding: model.comparison.finding, lives }
+  Assessment { scale: model.scale, limit, models, finding: model.comparison.finding, lives }
 }
 
 // Returns why a fit can't be extrapolated, if it can't.

@@ -230,9 +230,9 @@ test "whatever heat does, no date is well past the life of boxes in the room or 
 test "when both shapes fit, the one that reaches the limit sooner is used" {
   slight = Recipe { start: 100.0, rate: 0.005, noise: 1.0 }
   rising = assessed(batch("A", slight), 150.0)
-  expect rising.scale.shape == :exponential and not rising.is_shape_clear
+  expect rising.scale.shape == :exponential and not rising.is_shape_clear()
   falling = assess(Recipe { ..slight, rate: -0.005 }.readings(:vitamin), :vitamin, 50.0, 25)
-  expect falling.scale.shape == :straight and not falling.is_shape_clear
+  expect falling.scale.shape == :straight and not falling.is_shape_clear()
 }
 
 test "an exponential loss reaches half its start after its half-life" {

@@ -48,7 +48,7 @@ fn attribute_table(assessments: [Assessment]) -> Text {
   var rows: List<List<Text>> = [["attribute", "limit", "days", "change", "batches"]]
   for found in assessments {
     bound = if found.scale.attribute.rises_with_age { "at most" } else { "at least" }
-    doubt = if found.is_shape_clear { "" } else { " (both fit; this is safer)" }
+    doubt = if found.is_shape_clear() { "" } else { " (both fit; this is safer)" }
     rows.push([
       found.scale.attribute.name,
       "{bound} {found.limit}",

@@ -1,0 +1,108 @@
+import random
+import ./ovens { Recipe, route }
+import ./shape
+import ./shelf_life { Limits }
+import ./trial { Celsius, Measurement }
+
+const limits = Limits { crunch: 96.0, rancidity: 13.0, vitamin: 95.0 }
+
+// In the room, these last 400.5, 300.5 and 500.5 days.
+const crunch = Recipe { start: 100.0, rate: -4.0 / 400.5 }
+const rancidity = Recipe { start: 10.0, rate: 3.0 / 300.5 }
+const vitamin = Recipe { start: 100.0, rate: -5.0 / 500.5 }
+
+fn with_rancidity(readings: [Measurement]) -> List<Measurement> {
+  crunch.readings(:crunch) + readings + vitamin.readings(:vitamin)
+}
+
+fn shipped(rows: [Measurement], legs: Str, room: Celsius = 25) -> ShippedLife {
+  estimate(shelf_life.estimate(rows, limits, room), route(legs))
+}
+
+test "each attribute has a life after each leg, and the date is rounded down" {
+  // A day at 35 °C costs 1.85 more days, and one at 45 costs 6.60.
+  life = shipped(with_rancidity(rancidity.readings(:rancidity)), "10@35,50@5,10@45")
+  expect life.days == 215 and life.limiting.attribute == :rancidity
+  for at, lost in [18.5, 18.5, 84.54] {
+    expect life.after(at + 1, :crunch).is_near(400.5 - lost, 0.01)
+    expect life.after(at + 1, :rancidity).is_near(300.5 - lost, 0.01)
+  }
+}
+
+test "the worst batch is chosen anew, and a tie names the first" {
+  tender = Recipe { ..rancidity, rate: 0.008, energy: 110.0 }
+  (first, second) = each(("B", "C"), ("C", "B"))
+  rows = with_rancidity(
+    rancidity.readings(:rancidity)
+      + tender.readings(:rancidity, batch: first)
+      + tender.readings(:rancidity, batch: second)
+  )
+
+  expect shipped(rows, "1@45").limiting.batch == "A"
+  expect shipped(rows, "20@45").limiting.batch == first
+}
+
+test "a tie names the first of crunch, rancidity and vitamin" {
+  rows = with_rancidity(rancidity.readings(:rancidity)).reversed()
+  in_room = shelf_life.estimate(rows, Limits { ..limits, rancidity: 9.0, vitamin: 101.0 }, 25)
+  life = estimate(in_room, route("5@45"))
+  expect life.days == 0 and life.limiting.attribute == :rancidity
+}
+
+test "a limit that's never reached in the room can set the date" {
+  rows = crunch.readings(:crunch)
+    + rancidity.readings(:rancidity)
+    + Recipe { ..vitamin, rate: -1e-4, energy: 250.0 }.readings(:vitamin)
+  life = shipped(rows, "1@25,10@55")
+  expect life.after(1, :vitamin) == F64.infinity()
+  expect life.days == 5 and life.limiting.attribute == :vitamin
+}
+
+// Returns the shortest cautious life in each open shape, from fits that are made afresh.
+fn lives_by_shape(rows: [Measurement], attribute: Attribute, limit: F64, legs: [Leg]) -> List<F64> {
+  shape.plausible_models(rows, attribute, 25).map(model => {
+    stale = model.scale.staleness(limit)
+    lives = model.comparison.groups.map(group => group.fit.cautious_days(stale, legs))
+    lives.min() else panic("a model has a fit")
+  })
+}
+
+test "the safer shape is chosen anew" {
+  var changes = 0
+  for seed in 0..20 {
+    noisy = Recipe { ..rancidity, noise: 0.8, seed: u64(seed) }
+    rows = with_rancidity(noisy.readings(:rancidity))
+    in_room = lives_by_shape(rows, :rancidity, limits.rancidity, [])
+    in_heat = lives_by_shape(rows, :rancidity, limits.rancidity, route("50@55").legs)
+    expect shipped(rows, "50@55").after(1, :rancidity) == in_heat.min()
+    if in_room.find_min_by(days => days) != in_heat.find_min_by(days => days) { changes += 1 }
+  }
+
+  expect changes > 0
+}
+
+test "each added leg gives the shortest of any fit's lives, and never a later date" (seed: u64) {
+  set_time_limit(120s)
+  var rng = random.new(seed), rows = List<Measurement>()
+  for at, recipe in [crunch, rancidity, vitamin] {
+    for batch in ["A", "B"] {
+      energy = 75.0 + 4.0 * rng.float()
+      noisy = Recipe { ..recipe, energy, noise: rng.float(), seed: u64(rng.below(1_000_000)) }
+      rows += noisy.readings(Attribute.all[at], batch: batch)
+    }
+  }
+
+  // Noise costs a few trials their date.
+  in_room = shelf_life.estimate(rows, limits, 25) catch _ { return }
+  temperatures: [Celsius] = [-20, 25, 25.01, 30, 45, 55]
+  var legs = List<Leg>(), before = in_room.days
+  for _ in 0..4 {
+    legs.push(Leg { days: 1 + rng.below(40), temperature: temperatures[rng.below(6)] })
+    days = estimate(in_room, Journey { legs }).days
+    lives = lives_by_shape(rows, :crunch, limits.crunch, legs)
+      + lives_by_shape(rows, :rancidity, limits.rancidity, legs)
+      + lives_by_shape(rows, :vitamin, limits.vitamin, legs)
+    expect days <= before and days == lives.min()?.to_int()
+    before = days
+  }
+}
