@@ -34,6 +34,7 @@ pub type Reason =
   | too_few_measurements
   | slowed_by_heat
   | refuted_at(Celsius)
+  | never_as_warm(leg_number: Int)
 
 pub fn Assessment.is_shape_clear(self) -> Bool { @models.size == 1 }
 

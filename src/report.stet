@@ -165,6 +165,7 @@ fn objections(refusal: Refusal) -> List<Text> {
     :slowed_by_heat => "stales more slowly when it's warmer, so heat doesn't predict it"
     :refuted_at(stored) =>
       "stales faster at {degrees(stored)} than the fit allows, so heat doesn't predict it"
+    :never_as_warm(leg_number) => "was never stored as warm as leg {leg_number}"
   }
 
   pooling = if refusal.batch is none { "" } else { " (the batch isn't pooled with others)" }

@@ -1,9 +1,9 @@
 // Works out how much of a shelf life is kept on the journey to the shop.
 
-import ./assessment { Assessment, Days }
+import ./assessment { Assessment, Days, Refusal }
 import ./journey { Journey, Leg }
 import ./pooling { Group }
-import ./shelf_life { ShelfLife }
+import ./shelf_life { NoDate, ShelfLife }
 import ./trial { Attribute }
 
 // One fit's cautious life, if the journey ended after `leg_count` legs.
@@ -36,8 +36,32 @@ fn attribute_bounds(found: Assessment, legs: [Leg]) -> List<Bound> {
   }))
 }
 
+// Names the first fit with a leg that's warmer than all of its ovens, and its first such leg.
+fn objection(found: Assessment, legs: [Leg]) -> Refusal? {
+  for model in found.models {
+    for group in model.comparison.groups {
+      too_warm = legs.find_where(leg => {
+        group.fit.samples.all(sample => sample.day == 0.0 or sample.temperature < leg.temperature)
+      })
+
+      if too_warm is some(at) {
+        return Refusal {
+          attribute: found.scale.attribute,
+          batch: group.batch,
+          reason: :never_as_warm(at + 1),
+        }
+      }
+    }
+  }
+
+  none
+}
+
 // This starts from a life in the room, so a trial that has none can't get one from a journey.
 pub fn estimate(in_room: ShelfLife, journey: Journey) -> ShippedLife {
+  refusals = in_room.assessments.filter_map(found => objection(found, journey.legs))
+  if not refusals.is_empty() { fail NoDate.refused(refusals) }
+
   // A leg can only shorten a life, but each search has its own rounding. Taking the least over the
   // shorter journeys too keeps that rounding from ever making a date later.
   bounds = in_room.assessments.flat_map(found => attribute_bounds(found, journey.legs))

@@ -106,3 +106,64 @@ test "each added leg gives the shortest of any fit's lives, and never a later da
     before = days
   }
 }
+
+fn refusals(rows: [Measurement], legs: Str, room: Celsius = 25) -> List<Refusal> {
+  _ = shipped(rows, legs, room) catch no_date {
+    :refused(all) = no_date else panic("these trials reach a limit")
+    return all
+  }
+
+  []
+}
+
+fn too_warm(attribute: Attribute, batch: Text?, leg_number: Int) -> Refusal {
+  Refusal { attribute, batch, reason: :never_as_warm(leg_number) }
+}
+
+test "a leg may be as warm as the hottest oven, but no warmer, even after the life has ended" {
+  rows = with_rancidity(rancidity.readings(:rancidity))
+  expect refusals(rows, "3650@55,1@55") == []
+  expect refusals(rows, "3650@55,1@55.01,1@90")
+    == Attribute.all.map(attribute => too_warm(attribute, "A", 2))
+}
+
+test "a leg is judged as it's given, and not as it's counted" {
+  rows = with_rancidity(rancidity.readings(:rancidity))
+  expect refusals(rows, "1@20", room: 60) == []
+  expect refusals(rows, "1@58", room: 60).size == 3
+}
+
+test "the first fit that's too cool is named with its own first leg, and day 0 doesn't count" {
+  rows = with_rancidity(
+    rancidity.readings(:rancidity)
+      + Recipe { ..rancidity, rate: 0.02, temperatures: [35, 45, 50] }.readings(
+        :rancidity,
+        batch: "C",
+      )
+      + Recipe { ..rancidity, temperatures: [55], days: [0.0] }.readings(:rancidity, batch: "C")
+      + Recipe { ..rancidity, temperatures: [35, 40, 45] }.readings(:rancidity, batch: "B")
+  )
+
+  expect refusals(rows, "1@48,1@52,1@55") == [too_warm(:rancidity, "C", 2)]
+  expect refusals(rows, "1@48") == [too_warm(:rancidity, "B", 1)]
+}
+
+test "a batch may rely on another's hotter oven only if every open shape pools them" {
+  var pooled = 0, apart_in_the_other_shape = 0
+  for seed in 0..60 {
+    // The limit is far off, so the exponential shape is the one that's reported.
+    warm = Recipe { start: 2.0, rate: 0.002, noise: 0.3, seed: u64(seed) }
+    cool = Recipe { ..warm, temperatures: [35, 40, 45], seed: u64(seed + 100) }
+    rows = with_rancidity(warm.readings(:rancidity) + cool.readings(:rancidity, batch: "B"))
+    found = assessment.assess(rows, :rancidity, limits.rancidity, 25)
+    if found.models.all(model => model.comparison.finding is :alike(_)) {
+      expect refusals(rows, "1@50") == []
+      pooled += 1
+    } else {
+      expect refusals(rows, "1@50") == [too_warm(:rancidity, "B", 1)]
+      if found.finding is :alike(_) { apart_in_the_other_shape += 1 }
+    }
+  }
+
+  expect pooled > 0 and apart_in_the_other_shape > 0
+}
