@@ -32,6 +32,27 @@ A date doesn't cover an attribute in a batch that has no reading of it after day
 
 It exits with 0 if it gives a date, 1 if the trial can't support one, 2 for bad input or options, and 3 if the report can't be written. Reasons go to standard error.
 
+## The journey to the shop
+`--journey 14@20,30@38,7@30` gives 1 to 20 legs in order, each as days@Celsius, with no spaces. Days are whole, from 1 to 3650. A box is packed on day 0, travels the legs, and then stays in the room. With that option, [the example's report](examples/oat-flakes-journey.txt) begins:
+
+```text
+Shelf life with the journey, then at 25 °C: 174 days
+Limited by: rancidity in batch C
+Left on arrival: 123 days
+
+Days to each limit, if the journey ended after each leg
+leg  days  counted at  crunch  rancidity  vitamin
+  1    14       25 °C     356        238      407
+  2    30       38 °C     307        178      294
+  3     7       30 °C     303        174      288
+```
+The life counts from packing, so it includes the legs, and so do the 100 years after which a limit is "not reached". The fall from one row to the next is what a leg costs. The usual tables follow, without the journey. A life that ends on the way still exits with 0, and says `Left on arrival: none, it runs out in leg 2`.
+
+- **A leg's temperature is taken as steady and exact.** Hot days and cool nights stale a box faster than their average does, so split a leg that varies, or give it a temperature on the warm side.
+- A leg that's cooler than the room is counted at the room's temperature.
+- A fit's life is the earliest day on which any start, rate and activation energy within its 95% bound reach the limit on this journey. The fits, open shapes and pooling stay the same, but the worst batch, the safer shape and the limiting attribute are chosen anew.
+- A trial with no date gets the same refusal with a journey. Otherwise there's no date if a leg, as given, is warmer than every temperature at which some fit's boxes were stored after day 0, even if the life ends before that leg. Each such attribute gets a line, for its first such fit and that fit's first such leg: `No date: vitamin was never stored as warm as leg 2.`
+
 ## How it works
 For each attribute:
 1. **Rate.** A starting value, a rate and an activation energy (Ea) are fitted to all temperatures at once, by least squares. An exponential change is fitted to the values' logarithms.

@@ -13,6 +13,19 @@ pub data Journey { legs: List<Leg> } where 1 <= legs.size <= max_legs
 // Nobody can promise cool weather, so a leg gets no credit for it.
 pub fn Leg.counted_at(self, room: Celsius) -> Celsius { max(@temperature, room) }
 
+pub type Arrival = left(days: Int) | runs_out(leg_number: Int)
+
+// Returns what's left of a life at the shop, or else the first leg that ends after it.
+pub fn Journey.arrival(self, life: Int) -> Arrival {
+  var left = life
+  for at, leg in @legs {
+    if leg.days > left { return :runs_out(at + 1) }
+    left -= leg.days
+  }
+
+  :left(left)
+}
+
 fn parse_leg(text: Str) -> Leg? {
   (days, some(temperature)) = text.cut('@') else return none
   Leg {

@@ -47,3 +47,9 @@ test "any journey is read back from its text" (journey: Journey) {
 
 expect Leg { days: 1, temperature: 24.99 }.counted_at(25) == 25
 expect Leg { days: 1, temperature: 25.01 }.counted_at(25) == 25.01
+
+test "a life that ends with a leg runs out in the next one, if there is one" {
+  journey = Journey { legs: [Leg { days: 10, temperature: 30 }, Leg { days: 5, temperature: 5 }] }
+  expect [0, 9, 10, 14, 15, 16].map(life => journey.arrival(life))
+    == [:runs_out(1), :runs_out(1), :runs_out(2), :runs_out(2), :left(0), :left(1)]
+}

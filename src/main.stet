@@ -1,8 +1,10 @@
 import cli
 import io
 import ./assessment { Limit }
+import ./journey { Journey }
 import ./report
-import ./shelf_life { Limits }
+import ./shelf_life { Limits, NoDate }
+import ./shipping
 import ./trial { Celsius, Measurement }
 
 const no_date_code: u8 = 1
@@ -12,12 +14,15 @@ const lost_output_code: u8 = 3
 // Estimates a cereal's shelf life from warm storage trials.
 // FILE, or else standard input, is CSV with the columns batch, temperature (Celsius), day,
 // attribute (crunch, rancidity or vitamin) and value. Each limit is in its attribute's own unit.
+// A journey has 1 to 20 legs, of 1 to 3650 days each. A leg's temperature is taken as steady and
+// exact, and one that's cooler than the room is counted at the room's.
 data Options {
   file: cli.File?,
   min_crunch: Limit,     // the least crunch that's acceptable
   max_rancidity: Limit,  // the most rancidity that's acceptable
   min_vitamin: Limit,    // the least vitamin content that's acceptable
   room: Celsius = 25,    // the temperature on the shelf
+  journey: Journey?,     // the legs before the shelf, as days@Celsius: 14@20,30@38,7@30
 }
 
 Options is cli.Cli {
@@ -25,12 +30,18 @@ Options is cli.Cli {
   min_crunch as "--min-crunch VALUE",
   max_rancidity as "--max-rancidity VALUE",
   min_vitamin as "--min-vitamin VALUE",
-  room as "--room CELSIUS"
+  room as "--room CELSIUS",
+  journey as "--journey LEGS"
 }
 
 fn read_trial(file: cli.File?) -> List<Measurement> {
   bytes = io.reader_or_stdin(file?.path()).read_all()
   trial.read(bytes.utf8() else fail trial.ReadError.not_utf8)
+}
+
+fn refuse(no_date: NoDate) -> u8 {
+  io.print_error(report.explain(no_date))
+  no_date_code
 }
 
 fn main() -> u8 {
@@ -52,7 +63,31 @@ fn main() -> u8 {
       and room == estimated_for
   }
 
-  claim before io.write_stdout(bytes) { last report.describe returned text and bytes == text.bytes }
+  // The journey that was asked for starts from that estimate, so a refusal stays a refusal.
+  claim before shipping.estimate(in_room, traveled) {
+    last shelf_life.estimate returned estimated
+      and identical(in_room, estimated)
+      and last cli.read<Options> returned asked
+      and asked.journey == traveled
+  }
+
+  claim before report.describe_journey(described, in_room, room) {
+    last shipping.estimate returned with_journey
+      and identical(described, with_journey)
+      and last shelf_life.estimate(_, _, estimated_for) returned estimated
+      and identical(in_room, estimated)
+      and room == estimated_for
+  }
+
+  claim before io.write_stdout(bytes) {
+    last cli.read<Options> returned asked
+      and if asked.journey is none {
+        last report.describe returned text and bytes == text.bytes
+      } else {
+        last report.describe_journey returned text and bytes == text.bytes
+      }
+  }
+
   claim never uses Stdout except [io.write_stdout, cli.read, cli.report]
 
   options = cli.read<Options>("shelf-life") catch e { return cli.report(e) }
@@ -67,12 +102,15 @@ fn main() -> u8 {
     vitamin: options.min_vitamin,
   }
 
-  life = shelf_life.estimate(measurements, limits, options.room) catch no_date {
-    io.print_error(report.explain(no_date))
-    return no_date_code
+  life = shelf_life.estimate(measurements, limits, options.room) catch e { return refuse(e) }
+  output = if options.journey is some(route) {
+    shipped = shipping.estimate(life, route) catch e { return refuse(e) }
+    report.describe_journey(shipped, life, options.room)
+  } else {
+    report.describe(life, options.room)
   }
 
-  io.write_stdout(report.describe(life, options.room)) catch e {
+  io.write_stdout(output) catch e {
     return io.report(lost_output_code, "shelf-life: the report was lost: {e}")
   }
 

@@ -2,6 +2,7 @@ import server/scenarios { CommandResult, run_command }
 
 const example: Str = embed "../examples/oat-flakes.csv"
 const example_report: Str = embed "../examples/oat-flakes.txt"
+const journey_report: Str = embed "../examples/oat-flakes-journey.txt"
 const usual_limits = "--min-crunch 6 --max-rancidity 4 --min-vitamin 75"
 
 fn with_tool(scene: fn()) {
@@ -226,6 +227,156 @@ test "a batch that was only measured fresh withholds the date if it isn't pooled
       exit_code: 1,
       stderr: "No date: rancidity in batch D was measured after day 0 at 0 temperatures, "
         + "and needs 3 (the batch isn't pooled with others).\n",
+    }
+  })
+}
+
+// Returns what a journey's report has above the usual tables, and checks that those are unchanged.
+fn journey_part(legs: Str, options: Str = usual_limits, input: Str = example) -> Text {
+  outcome = run_command("{options} --journey {legs}", input: input)
+  expect outcome.exit_code == 0 and outcome.stderr == ""
+  (top, tables) = outcome.stdout.cut_text("\n\nDays to each limit without the journey")
+  expect tables == run_command(options, input: input).stdout.cut_text("\n\nDays to each limit").1
+  top
+}
+
+test "the example gets its report for a journey" with scenarios {
+  with_tool(() => {
+    expect run_command("trial.csv {usual_limits} --journey 14@20,30@38,7@30")
+      == CommandResult { stdout: journey_report }
+  })
+}
+
+test "a hot journey can change the limiting attribute" with scenarios {
+  with_tool(() => {
+    expect journey_part("35@45") == """
+      Shelf life with the journey, then at 25 °C: 71 days
+      Limited by: vitamin
+      Left on arrival: 36 days
+
+      Days to each limit, if the journey ended after each leg
+      leg  days  counted at  crunch  rancidity  vitamin
+        1    35       45 °C     240         90       71
+      """
+  })
+}
+
+test "a life that runs out on the way still gets a date" with scenarios {
+  with_tool(() => {
+    expect journey_part("10@30,60@45,5@30") == """
+      Shelf life with the journey, then at 25 °C: 46 days
+      Limited by: vitamin
+      Left on arrival: none, it runs out in leg 2
+
+      Days to each limit, if the journey ended after each leg
+      leg  days  counted at  crunch  rancidity  vitamin
+        1    10       30 °C     351        232      398
+        2    60       45 °C     152         51       46
+        3     5       30 °C     150         51       46
+      """
+  })
+}
+
+test "cool legs are counted at the room's temperature" with scenarios {
+  with_tool(() => {
+    expect journey_part("200@10,38@-5") == """
+      Shelf life with the journey, then at 25 °C: 238 days
+      Limited by: rancidity in batch C
+      Left on arrival: 0 days
+
+      Days to each limit, if the journey ended after each leg
+      leg  days  counted at  crunch  rancidity  vitamin
+        1   200       25 °C     356        238      407
+        2    38       25 °C     356        238      407
+      """
+  })
+}
+
+test "a journey's date says which batches it doesn't cover" with scenarios {
+  with_tool(() => {
+    input = example_without(row => row.starts_with("C") and row.contains("rancidity"))
+    expect journey_part("90@5,20@32.5", "{usual_limits} --room 22.5", input) == """
+      Shelf life with the journey, then at 22.5 °C: 346 days
+      Limited by: rancidity in batch B
+      Not covered: rancidity in batch C
+      Left on arrival: 236 days
+
+      Days to each limit, if the journey ended after each leg
+      leg  days  counted at  crunch  rancidity  vitamin
+        1    90     22.5 °C     433        376      558
+        2    20     32.5 °C     410        346      509
+      """
+  })
+}
+
+test "a journey's report says 1 day, and not 1 days" with scenarios {
+  with_tool(() => {
+    expect journey_part("237@25").lines()[2] == "Left on arrival: 1 day"
+    expect journey_part("2@45", "--min-crunch 6 --max-rancidity 4 --min-vitamin 98.5").lines()[0]
+      == "Shelf life with the journey, then at 25 °C: 1 day"
+  })
+}
+
+test "a leg's row says if a limit isn't reached" with scenarios {
+  with_tool(() => {
+    text = journey_part("1@-30,100@45", "{usual_limits} --room -20")
+    expect text.lines()[6..].map(row => row.contains("not reached")) == [true, false]
+  })
+}
+
+test "a leg that's warmer than the ovens withholds the date" with scenarios {
+  with_tool(() => {
+    reason = "was never stored as warm as leg 2"
+    expect run_command("trial.csv {usual_limits} --journey 10@30,3@45.5,1@50") == CommandResult {
+      exit_code: 1,
+      stderr: "No date: crunch {reason}.\n"
+        + "No date: rancidity in batch A {reason} (the batch isn't pooled with others).\n"
+        + "No date: vitamin {reason}.\n",
+    }
+  })
+}
+
+test "a trial with no date gets the same refusal with a journey" with scenarios {
+  var refuted = example_without(row => row[0] is 'B' | 'C' or row.contains("crunch"))
+  refuted.add("\nA,25,0,crunch,9.03")
+  series = [(25, [8.81, 8.55, 8.31]), (35, [8.68, 8.42, 8.1]), (45, [7.64, 6.35, 5.02])]
+  for (oven, values) in series {
+    for at, value in values { refuted.add("\nA,{oven},{15 * (at + 1)},crunch,{value}") }
+  }
+
+  legs = each("80@45", "80@50")
+  (room, input, reason) = each(
+    (25, refuted[..], "No date: crunch in batch A stales faster at 25 °C than the fit allows"),
+    (-60, example, "No date: nothing reaches its limit in 100 years"),
+  )
+
+  with_tool(() => {
+    options = "{usual_limits} --room {room}"
+    outcome = run_command("{options} --journey {legs}", input: input)
+    expect outcome.exit_code == 1 and outcome.stdout == "" and outcome.stderr.starts_with(reason)
+    expect outcome == run_command(options, input: input)
+  })
+}
+
+test "a bad journey is refused by its option's name" with scenarios {
+  with_tool(() => {
+    for option in ["--journey 30@38,0@30", "--journey -5@30", "--journey=", "--journey"] {
+      outcome = run_command("trial.csv {usual_limits} {option}")
+      expect outcome.exit_code == 2 and outcome.stdout == ""
+      expect outcome.stderr.contains("--journey")
+    }
+  })
+}
+
+test "a leg's temperature is read as the room's is" with scenarios {
+  with_tool(() => {
+    for text in ["22.555", "22.550", "+25", "1e1", ".5", "5.", "-0", "025", "2_5", "298", "1e-3"] {
+      outcome = run_command("trial.csv {usual_limits} --room {text}")
+      if Journey.read("1@{text}") is some(route) {
+        expect outcome == run_command("trial.csv {usual_limits} --room {route.legs[0].temperature}")
+      } else {
+        expect outcome.exit_code == 2
+      }
     }
   })
 }

@@ -5,8 +5,10 @@ import unicode
 import ./arrhenius
 import ./assessment { Assessment, Days, Refusal }
 import ./coverage { Gap }
+import ./journey { Arrival }
 import ./shape { Scale }
 import ./shelf_life { NoDate, ShelfLife }
+import ./shipping { ShippedLife }
 import ./trial { Attribute, Celsius, Measurement }
 
 // The date, the attribute that set it, and its worst batch unless they were pooled.
@@ -29,18 +31,61 @@ fn gap_lines(gaps: [Gap]) -> Text {
 pub fn describe(life: ShelfLife, room: Celsius) -> Text {
   claim result.starts_with(headline(life, room) + gap_lines(life.gaps) + "\n")
 
-  // `with_noun` would put a comma in the number, which a script may be reading.
-  unit = if life.days == 1 { "day" } else { "days" }
   """
-    Shelf life at {degrees(room)}: {life.days} {unit}
+    Shelf life at {degrees(room)}: {with_unit(life.days)}
     Limited by: {subject(life.limiting.scale.attribute, life.limiting.worst().group.batch)}
     {gap_lines(life.gaps)}
     Days to each limit, with 95% confidence
-    {attribute_table(life.assessments)}
+    {room_tables(life.assessments, room)}
+    """
+}
+
+pub fn describe_journey(life: ShippedLife, in_room: ShelfLife, room: Celsius) -> Text {
+  """
+    Shelf life with the journey, then at {degrees(room)}: {with_unit(life.days)}
+    Limited by: {subject(life.limiting.attribute, life.limiting.batch)}
+    {gap_lines(in_room.gaps)}Left on arrival: {remainder(life.journey.arrival(life.days))}
+
+    Days to each limit, if the journey ended after each leg
+    {leg_table(life, room)}
+    Days to each limit without the journey, with 95% confidence
+    {room_tables(in_room.assessments, room)}
+    """
+}
+
+// `with_noun` would put a comma in the number, which a script may be reading.
+fn with_unit(days: Int) -> Text {
+  if days == 1 { "{days} day" } else { "{days} days" }
+}
+
+fn remainder(arrival: Arrival) -> Text {
+  match arrival {
+    :left(days) => with_unit(days)
+    :runs_out(leg_number) => "none, it runs out in leg {leg_number}"
+  }
+}
+
+fn leg_table(life: ShippedLife, room: Celsius) -> Text {
+  var header: List<Text> = ["leg", "days", "counted at"]
+  for attribute in Attribute.all { header.push(attribute.name) }
+
+  var rows: List<List<Text>> = [header]
+  for at, leg in life.journey.legs {
+    var row: List<Text> = ["{at + 1}", "{leg.days}", degrees(leg.counted_at(room))]
+    for attribute in Attribute.all { row.push(day_count(life.after(at + 1, attribute))) }
+    rows.push(row)
+  }
+
+  unicode.format_table(rows, List.filled(header.size, unicode.Align.right))
+}
+
+fn room_tables(assessments: [Assessment], room: Celsius) -> Text {
+  """
+    {attribute_table(assessments)}
     Fits at {degrees(room)}
-    {fit_table(life.assessments, room)}
+    {fit_table(assessments, room)}
     Rates per day in storage
-    {rate_table(life.assessments)}
+    {rate_table(assessments)}
     """
 }
 
