@@ -10,15 +10,27 @@ import random
 import subprocess
 
 STUDENT_95 = {10: 1.812461, 36: 1.688298}
+JOURNEYS = [[(14, 5), (30, 38), (7, 30)], [(30, 45)], [(10, 32.5), (150, 45)]]
 CONDITIONS = [(25, 0)] + [(celsius, day) for celsius in (35, 40, 45) for day in (21, 42, 63, 84)]
+TEMPERATURES = {celsius for celsius, _ in CONDITIONS}
 
 
 def age(energy, celsius, day, room):
     return day * math.exp(energy / 8.314462618e-3 * (1 / (room + 273.15) - 1 / (celsius + 273.15)))
 
 
-def minimize(cost, low, high):
-    for _ in range(40):
+def age_on(day, energy, legs, room):
+    """The days in the room that age a box as much as its first `day` days on the journey."""
+    total = 0
+    for days, celsius in legs:
+        spent = min(day, days)
+        total += age(energy, max(celsius, room), spent, room)
+        day -= spent
+    return total + day
+
+
+def minimize(cost, low, high, steps=40):
+    for _ in range(steps):
         third = (high - low) / 3
         if cost(low + third) < cost(high - third):
             high -= third
@@ -27,12 +39,15 @@ def minimize(cost, low, high):
     return cost(low), low
 
 
-def squares(rows, limit, life, room):
+def squares(rows, limit, life, room, legs):
     """The least sum of squares of any model that reaches the limit after exactly `life` days."""
 
     def with_energy(energy):
+        end = age_on(life, energy, legs, room)
+        used = {t: age(energy, t, 1, room) / end for t in TEMPERATURES}
+
         # limit - value = (limit - start) * the share of life that's left
-        pairs = [(1 - age(energy, t, day, room) / life, limit - value) for t, day, value in rows]
+        pairs = [(1 - day * used[t], limit - value) for t, day, value in rows]
         margin = sum(x * y for x, y in pairs) / sum(x * x for x, _ in pairs)
         return sum((y - margin * x) ** 2 for x, y in pairs)
 
@@ -42,13 +57,24 @@ def squares(rows, limit, life, room):
 
 
 def fit(rows, limit, room):
-    """Returns the least sum of squares, and the cautious life."""
-    least, likeliest = minimize(lambda life: squares(rows, limit, life, room), 50, 1500)
+    """Returns the least sum of squares, and a function that gives the cautious life for any legs."""
+    least, likeliest = minimize(lambda life: squares(rows, limit, life, room, []), 50, 1500)
     freedom = len(rows) - 3
     tolerated = least * (1 + STUDENT_95[freedom] ** 2 / freedom)
-    _, cautious = minimize(
-        lambda life: abs(squares(rows, limit, life, room) - tolerated), 50, likeliest
-    )
+
+    def cautious(legs):
+        low, high = 1, likeliest
+        # The likeliest life on the journey is within the bound, and the cautious one is below it.
+        if legs:
+            _, high = minimize(lambda life: squares(rows, limit, life, room, legs), 20, high, 20)
+        for _ in range(25):
+            middle = (low + high) / 2
+            if squares(rows, limit, middle, room, legs) > tolerated:
+                low = middle
+            else:
+                high = middle
+        return low
+
     return least, cautious
 
 
@@ -64,14 +90,21 @@ def cautious_life(batches, limit, room):
     p = p_value(sum(least for least, _ in separate), together)
     if p >= 0.25:
         return pooled_life, "pooled"
-    return min(life for _, life in separate), "differ"
+    return (lambda legs: min(life(legs) for _, life in separate)), "differ"
+
+
+def run(options, lines):
+    return subprocess.check_output(
+        [os.environ["PROGRAM"], *options], input="\n".join(lines), encoding="utf-8"
+    )
 
 
 def check(seed):
     rng = random.Random(seed)
     room = rng.choice([20, 25, 30])
     lines = ["batch,temperature,day,attribute,value"]
-    expected = {}
+    legs = JOURNEYS[seed % len(JOURNEYS)]
+    expected, by_leg = {}, {}
     for attribute, shape, start, limit, noise in [
         ("crunch", "straight", 9, 6, 0.02),
         ("rancidity", "exponential", 0, math.log(4), 0.03),
@@ -89,12 +122,12 @@ def check(seed):
             for celsius, day, y in rows:
                 value = math.exp(y) if shape == "exponential" else y
                 lines.append(f"{batch},{celsius},{day},{attribute},{value}")
-        expected[attribute] = (*cautious_life(batches, limit, room), shape)
+        life_on, finding = cautious_life(batches, limit, room)
+        expected[attribute] = (life_on([]), finding, shape)
+        by_leg[attribute] = [life_on(legs[: at + 1]) for at in range(len(legs))]
 
     options = f"--min-crunch 6 --max-rancidity 4 --min-vitamin 50 --room {room}".split()
-    report = subprocess.check_output(
-        [os.environ["PROGRAM"], *options], input="\n".join(lines), encoding="utf-8"
-    )
+    report = run(options, lines)
     context = f"seed {seed}: expected {expected}, but got\n{report}"
     limiting = min(expected, key=expected.get)
     assert report.startswith(
@@ -103,6 +136,16 @@ def check(seed):
     for attribute, (life, finding, shape) in expected.items():
         words = next(line for line in report.splitlines() if line.startswith(attribute)).split()
         assert words[4:7] == [str(int(life)), shape, finding], context
+
+    options += ["--journey", ",".join(f"{days}@{celsius}" for days, celsius in legs)]
+    report = run(options, lines)
+    context = f"seed {seed}: expected {by_leg}, but got\n{report}"
+    life, limiting = min((lives[-1], attribute) for attribute, lives in by_leg.items())
+    assert report.startswith(
+        f"Shelf life with the journey, then at {room} °C: {int(life)} days\nLimited by: {limiting}"
+    ), context
+    table = [line.split()[-3:] for line in report.split("\n\n")[1].splitlines()[2:]]
+    assert table == [[str(int(life)) for life in row] for row in zip(*by_leg.values())], context
 
 
 for seed in range(12):

@@ -20,6 +20,14 @@ estimate large.csv > report
 printf 'Shelf life at 25 °C: 250 days\nLimited by: crunch in batch 77\n' > expected
 head -n 2 report | diff expected -
 
+# A day at 40 °C is worth 3.079 in the room, so the most legs, of two days each, cost 83.2 days.
+legs=2@40
+for _ in $(seq 19); do legs=$legs,2@40; done
+estimate large.csv --journey "$legs" > report
+printf '%s\n' 'Shelf life with the journey, then at 25 °C: 167 days' \
+  'Limited by: crunch in batch 77' 'Left on arrival: 127 days' > expected
+head -n 3 report | diff expected -
+
 # A report that can't be written is a failure.
 if [ -c /dev/full ]; then
   code=0
