@@ -85,12 +85,22 @@ The rule has limits, so still check what you type:
 - Every fit is made for the room that was asked for, and judged against its own attribute's limit. None failed the check for staling that heat slows, or the one against the room's boxes.
 - The date is no later than the cautious life of any of those fits. If both shapes were left open, that goes for both. It's the shortest of the reported lives, rounded down.
 - The date's list of gaps has each batch and attribute with no reading after day 0, and no others. The "Not covered" lines are made from that list.
-- The report begins with that date, the attribute that set it, and its worst batch unless they were pooled. It's the only thing that the command writes to standard output, apart from help, so a refusal or a reading error never comes with a date.
+- Without a journey, the report begins with that date, the attribute that set it, and its worst batch unless they were pooled. A report is the only thing that the command writes to standard output, apart from help, so a refusal or a reading error never comes with a date.
+
+**Proved** of a journey:
+- Its date starts from the date without it, so a journey never turns a refusal into a date.
+- The date is never later than the one without the journey. Adding legs to its end never makes it later.
+- The date is no later than any fit's cautious life on the journey that was asked for, in any attribute and any open shape. It's the shortest of their lives after any number of the legs, rounded down.
+- The journey is refused just if a leg is warmer than all that some fit's boxes were stored at after day 0.
+- The report begins with that date, and the attribute and batch of the fit that set it.
+- What's left of a life is that life less the legs' days. If that's below 0, the leg that's found is the first to end after it.
 
 The proofs stop at the arithmetic. They show that the right readings go into each calculation, and that its answer is obeyed, but not that the answer is right. Nor do they show that a run finishes, or ever gives a date.
 
 **Only tested:**
 - The numbers themselves: the fits, which shapes are left open, the p-values, the two cross-checks, and the bounds. They're compared with exact trials, statistical tables and a separate calculation in test/reference.py, which needs Python 3.
+- A fit's cautious life on a journey, with cool legs counted at the room's temperature and the 100 years counted from packing. It's compared with exact trials, a fine grid of energies and test/reference.py, and is too late in about one simulated trial in twenty.
+- Reading `--journey`, which fit and leg its refusal names, the table of legs, and the words after "Left on arrival".
 - That the search for slips finds just what its rule says, and names the right lines. It's compared with a slow model of the rule.
 - That the bound is cautious. In simulated trials, it's too late about one time in twenty, or less often. That includes a batch that's clearly the worst, and exponential change with constant noise, where the tests allow 30 trials in 400.
 - That a clearly bad batch is found among as many as a hundred good ones, and when it was stored differently from them.

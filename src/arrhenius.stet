@@ -126,13 +126,25 @@ pub fn Fit.likeliest_days(self, limit: F64) -> F64 { @line.first_reaches(limit, 
 // A box travels any `legs` first, and their days count.
 pub fn Fit.cautious_days(self, limit: F64, legs: [Leg] = []) -> F64 {
   require @scatter.freedom > 0
+  claim @lasts(result, limit, legs)
 
   @soonest_within(@leeway(), limit, legs)
+}
+
+// Says that `days` is what `cautious_days` gives.
+pub spec fn Fit.lasts(self, days: F64, limit: F64, legs: [Leg]) -> Bool {
+  opaque
+  @scatter.freedom > 0
+    and @leeway() returns _
+    and @soonest_within(@leeway(), limit, legs) returns _
+    and identical(days, @soonest_within(@leeway(), limit, legs))
 }
 
 // Returns the cautious days with none of the legs, with the first, with the first two, and so on.
 pub fn Fit.cautious_days_by_leg(self, limit: F64, legs: [Leg]) -> List<F64> {
   require @scatter.freedom > 0
+  claim result.size == legs.size + 1
+  claim every count, days in result { @lasts(days, limit, legs[..count]) }
 
   leeway = @leeway()
   List.filled_by(legs.size + 1, count => @soonest_within(leeway, limit, legs[..count]))

@@ -79,6 +79,17 @@ pub spec fn Assessment.is_from(self, measurements: [Measurement], room: Celsius)
   shape.are_fits_of(@lives.map(life => life.group), @finding, measurements, @scale, room)
 }
 
+// Says that the models are those of every shape that these rows leave open, including this one.
+pub spec fn Assessment.has_open_shapes(self, measurements: [Measurement], room: Celsius) -> Bool {
+  opaque
+  shape.plausible_models(measurements, @scale.attribute, room) returns _
+    and identical(@models, shape.plausible_models(measurements, @scale.attribute, room))
+    and any model in @models {
+      identical(model.scale, @scale)
+        and identical(model.comparison.groups, @lives.map(life => life.group))
+    }
+}
+
 // Says that a fit may be extrapolated: it has three storage temperatures of its own and scatter to
 // judge it by, and heat doesn't clearly slow it.
 pub spec fn is_sound(fit: arrhenius.Fit) -> Bool {
@@ -109,7 +120,7 @@ pub spec fn is_bound(days: F64, fit: arrhenius.Fit, scale: Scale, limit: Limit) 
   is_sound(fit)
     and fit.scatter.freedom > 0
     and fit.cautious_days(scale.staleness(limit)) returns _
-    and days == fit.cautious_days(scale.staleness(limit))
+    and identical(days, fit.cautious_days(scale.staleness(limit)))
     and fit.refuted_at(scale.staleness(limit), days) returns _
     and fit.refuted_at(scale.staleness(limit), days) is none
 }
@@ -186,6 +197,8 @@ pub fn assess(
     result.is_from(measurements, room) and result.has_sound_lives()
   }
 
+  claim if succeeds { result.has_open_shapes(measurements, room) }
+
   // No life comes from readings of which one has slipped.
   claim if succeeds { has_no_slips(measurements, attribute, room) }
 
@@ -223,6 +236,7 @@ fn assess_model(model: Model, limit: Limit, models: [Model]) -> Assessment {
   }
 
   claim if succeeds { result.limit == limit and result.has_sound_lives() }
+  claim if succeeds { identical(result.models, models) }
 
   attribute = model.scale.attribute
   stale = model.scale.staleness(limit)

@@ -17,6 +17,13 @@ pub type Arrival = left(days: Int) | runs_out(leg_number: Int)
 
 // Returns what's left of a life at the shop, or else the first leg that ends after it.
 pub fn Journey.arrival(self, life: Int) -> Arrival {
+  claim match result {
+    :left(days) => days >= 0 and days == life - @legs.sum(leg => leg.days)
+    :runs_out(number) => 1 <= number <= @legs.size
+      and @legs[..number].sum(leg => leg.days) > life
+      and (number == 1 or @legs[..number - 1].sum(leg => leg.days) <= life)
+  }
+
   var left = life
   for at, leg in @legs {
     if leg.days > left { return :runs_out(at + 1) }

@@ -40,7 +40,23 @@ pub fn describe(life: ShelfLife, room: Celsius) -> Text {
     """
 }
 
+spec fn journey_headline(life: ShippedLife, room: Celsius) -> Text {
+  plural = if life.days == 1 { "" } else { "s" }
+  batch = if life.limiting.batch is some(name) {
+    " in batch {printf.replace_control_chars(name)}"
+  } else {
+    ""
+  }
+
+  "Shelf life with the journey, then at {degrees(room)}: {life.days} day{plural}\n"
+    + "Limited by: {life.limiting.attribute.name}{batch}\n"
+}
+
 pub fn describe_journey(life: ShippedLife, in_room: ShelfLife, room: Celsius) -> Text {
+  claim result.starts_with(
+    journey_headline(life, room) + gap_lines(in_room.gaps) + "Left on arrival: "
+  )
+
   """
     Shelf life with the journey, then at {degrees(room)}: {with_unit(life.days)}
     Limited by: {subject(life.limiting.attribute, life.limiting.batch)}

@@ -58,6 +58,11 @@ pub fn estimate(measurements: [Measurement], limits: Limits, room: Celsius) -> S
     every found in result.assessments { found.is_from(measurements, room) }
   }
 
+  // Each keeps the fits of every open shape, for a journey to choose among.
+  claim if succeeds {
+    every found in result.assessments { found.has_open_shapes(measurements, room) }
+  }
+
   // Each life is the cautious bound of a fit that may be extrapolated, pooled or standing alone.
   claim if succeeds {
     every found in result.assessments { found.has_sound_lives() }

@@ -1,10 +1,12 @@
 // Works out how much of a shelf life is kept on the journey to the shop.
 
+part proofs/shipping
+
 import ./assessment { Assessment, Days, Refusal }
 import ./journey { Journey, Leg }
 import ./pooling { Group }
-import ./shelf_life { NoDate, ShelfLife }
-import ./trial { Attribute }
+import ./shelf_life { Limits, NoDate, ShelfLife }
+import ./trial { Attribute, Celsius, Measurement }
 
 // One fit's cautious life, if the journey ended after `leg_count` legs.
 pub data Bound { attribute: Attribute, batch: Text?, leg_count: Int, cautious: Days }
@@ -23,7 +25,57 @@ pub fn ShippedLife.after(self, leg_count: Size, attribute: Attribute) -> Days {
   worst.cautious
 }
 
+// Says that `bound` is this fit's cautious life on the legs that it counts.
+spec fn Bound.is_of(self, group: Group, attribute: Attribute, stale: F64, legs: [Leg]) -> Bool {
+  opaque
+  @attribute == attribute
+    and @batch == group.batch
+    and 0 <= @leg_count <= legs.size
+    and group.fit.lasts(@cautious, stale, legs[..@leg_count])
+}
+
+// Says that it's the life of one of an attribute's fits, in a shape that's left open.
+spec fn Bound.is_from(self, found: Assessment, legs: [Leg]) -> Bool {
+  any model in found.models {
+    any group in model.comparison.groups {
+      @is_of(group, found.scale.attribute, model.scale.staleness(found.limit), legs)
+    }
+  }
+}
+
+// Says that each of an attribute's fits, in each open shape, has a bound after each leg.
+spec fn cover(bounds: [Bound], found: Assessment, legs: [Leg]) -> Bool {
+  every model in found.models {
+    every group in model.comparison.groups {
+      every count in 0..=legs.size {
+        any bound in bounds {
+          bound.leg_count == count
+            and bound.is_of(group, found.scale.attribute, model.scale.staleness(found.limit), legs)
+        }
+      }
+    }
+  }
+}
+
+// Says that each of an attribute's fits, in each open shape, had boxes as warm as each leg.
+spec fn was_stored_as_warm(found: Assessment, legs: [Leg]) -> Bool {
+  every model in found.models {
+    every group in model.comparison.groups {
+      every leg in legs {
+        any sample in group.fit.samples {
+          sample.day > 0.0 and sample.temperature >= leg.temperature
+        }
+      }
+    }
+  }
+}
+
 fn group_bounds(group: Group, attribute: Attribute, stale: F64, legs: [Leg]) -> List<Bound> {
+  claim result.size == legs.size + 1
+  claim every count, bound in result {
+    bound.leg_count == count and bound.is_of(group, attribute, stale, legs)
+  }
+
   lives = group.fit.cautious_days_by_leg(stale, legs)
   List.filled_by(lives.size, leg_count => {
     Bound { attribute, batch: group.batch, leg_count, cautious: lives[leg_count] }
@@ -31,6 +83,9 @@ fn group_bounds(group: Group, attribute: Attribute, stale: F64, legs: [Leg]) -> 
 }
 
 fn attribute_bounds(found: Assessment, legs: [Leg]) -> List<Bound> {
+  claim cover(result, found, legs)
+  claim every bound in result { bound.is_from(found, legs) }
+
   found.models.flat_map(model => model.comparison.groups.flat_map(group => {
     group_bounds(group, found.scale.attribute, model.scale.staleness(found.limit), legs)
   }))
@@ -38,6 +93,8 @@ fn attribute_bounds(found: Assessment, legs: [Leg]) -> List<Bound> {
 
 // Names the first fit with a leg that's warmer than all of its ovens, and its first such leg.
 fn objection(found: Assessment, legs: [Leg]) -> Refusal? {
+  claim (result is none) == was_stored_as_warm(found, legs)
+
   for model in found.models {
     for group in model.comparison.groups {
       too_warm = legs.find_where(leg => {
@@ -59,6 +116,31 @@ fn objection(found: Assessment, legs: [Leg]) -> Refusal? {
 
 // This starts from a life in the room, so a trial that has none can't get one from a journey.
 pub fn estimate(in_room: ShelfLife, journey: Journey) -> ShippedLife {
+  // There's a date just if no leg is warmer than all of some fit's ovens.
+  claim succeeds == every found in in_room.assessments { was_stored_as_warm(found, journey.legs) }
+  claim if succeeds { result.journey == journey }
+
+  // The bounds are the lives of every fit, in every open shape, and no others.
+  claim if succeeds {
+    every found in in_room.assessments { cover(result.bounds, found, journey.legs) }
+  }
+
+  claim if succeeds {
+    every bound in result.bounds {
+      any found in in_room.assessments { bound.is_from(found, journey.legs) }
+    }
+  }
+
+  // None of them runs out before the date, and the one that's named does before the day after.
+  claim if succeeds {
+    every bound in result.bounds { F64(result.days) <= bound.cautious }
+  }
+
+  claim if succeeds {
+    result.limiting.cautious < F64(result.days) + 1.0
+      and any bound in result.bounds { identical(bound, result.limiting) }
+  }
+
   refusals = in_room.assessments.filter_map(found => objection(found, journey.legs))
   if not refusals.is_empty() { fail NoDate.refused(refusals) }
 
