@@ -25,8 +25,6 @@ pub proof fn a_journey_never_makes_a_date_later(
   }
 
   prove found.has_sound_lives() and found.has_open_shapes(measurements, room)
-  prove assessment.is_bound(life.cautious, life.group.fit, found.scale, found.limit)
-  prove life.group.fit.lasts(life.cautious, found.scale.staleness(found.limit), [])
   prove bound.is_of(life.group, found.scale.attribute, found.scale.staleness(found.limit), [])
   prove bound.is_from(found, [])
   bound_is_kept(bound, found, [], journey.legs, shipped.bounds)
@@ -43,8 +41,6 @@ pub proof fn more_legs_never_make_a_date_later(in_room: ShelfLife, short: Journe
   if in_room.assessments.first_where(each => bound.is_from(each, short.legs)) is some(found) {
     bound_is_kept(bound, found, short.legs, long.legs, extended.bounds)
   }
-
-  rounding_keeps_order(extended.days, bound.cautious, estimate(in_room, short).days)
 }
 
 // A life on the first legs of a journey is among the bounds for all of it.
@@ -73,10 +69,6 @@ proof fn bound_is_kept(
           }
         }
       }
-    }
-  } by {
-    prove if 0 <= bound.leg_count <= short.size {
-      short[..bound.leg_count] == long[..bound.leg_count]
     }
   }
 }
