@@ -119,4 +119,4 @@ The proofs stop at the arithmetic. They show that the right readings go into eac
 - Each row is taken as a separate box. With three rows from each box, the date was too late in 16% of simulated trials.
 - A typo that isn't caught as a slip is used as it stands, and can make the date too late.
 - A batch that's named as not covered may reach that attribute's limit before the date.
-- The worst energy is found by a numerical search, which can pick the wrong one of two that are almost equally bad. In about 100,000 simulated journeys after poor trials, a finer search found an earlier life once, by 0.01 days in 247.
+- The worst energy is found by a numerical search, which can pick the wrong one of two that are almost equally bad. In 66,000 simulated journeys after poor trials, a finer search found an earlier life once, by 0.01 days in 247.
