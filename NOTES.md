@@ -1,7 +1,7 @@
 # Notes
 
 ## Open questions
-None.
+- Should a batch be named if `--max-oven` ignores every one of its rows? With those lines left blank, as the ticket puts it, the batch would vanish from the report, and the date would look good for it. Rule 8 forbids that, so for now it gets its three "Not covered" lines. The date and the rest of the report are the same either way.
 
 ## Rules that must always hold
 1. For readings that follow the fit, the date is never later than the first limit that my cereal reaches, and I'm told which attribute that is. When batches are pooled, that goes for the average batch.
@@ -9,11 +9,13 @@ None.
 3. I get no date unless, for each of crunch, rancidity and vitamin, one batch was itself measured at three storage temperatures or more.
 4. When my batches differ significantly, the worst one decides. Good batches never hide it.
 5. For readings that follow the fit, the date is cautious: the true shelf life is shorter in only about one trial in twenty. A pooled date is cautious for the average batch.
-6. A row that can't be read stops the run. It's never skipped or guessed at.
-7. No reading is ever corrected or dropped for me. One that has slipped, by the rule in README.md, means no date.
+6. A row that can't be read stops the run. It's never skipped or guessed at, even if it's from an oven that I asked to ignore.
+7. No reading is ever corrected for me, or dropped unless my `--max-oven` ignores it. Any other that has slipped, by the rule in README.md, means no date.
 8. A date always names each batch and attribute that it doesn't cover, and no others.
 9. A journey never makes a date later, nor does adding a leg to its end, and it never turns a refusal into a date.
 10. A journey's date is never later than any batch's cautious life on that journey, for any attribute, in any shape that's left open. Pooled batches share one cautious life.
+11. What an ignored reading measured never changes the date.
+12. With `--max-oven`, a date always says how many readings were ignored.
 
 ## Other rules
 - Batches are pooled unless they differ by either of two tests: all of them together at p < 0.25, or any one against a fit of the others at p < 0.001.
@@ -42,3 +44,6 @@ None.
 - A quoted cell may have several lines. But if two lines of a row each have four commas, as a reading does, the run stops, since stray quotes may have joined rows.
 - A leg's days are written in digits alone, so `+7`, `7.0` and `1e1` are refused. Its temperature, like the room's, is refused if it needs more than two decimal places.
 - A leg is checked against the fits of every open shape, even one that the tables don't show. The first fit, in that refusal and in a tie, goes by shape, straight before exponential, and then by batch. Each shape has its own pooling, so a batch may be named though the tables say "pooled".
+- `--max-oven` is compared with a reading's temperature after that's rounded to 0.01 °C, so 45.004 isn't above 45. It may be below the room's, and then it ignores boxes that were kept in the room too.
+- In the order of the "Not covered" lines, a batch's first row is its first that isn't ignored, or its very first if they all are.
+- The count of ignored readings is in plain digits, as in `1200 readings`.
