@@ -10,39 +10,42 @@ spec fn is_covered(rows: [Measurement], attribute: Attribute, batch: Text) -> Bo
   }
 }
 
-// Says that the gaps are each attribute of which a batch in the file has no reading after day 0,
-// and no others.
-pub spec fn are_gaps_of(found: [Gap], rows: [Measurement]) -> Bool {
-  opaque
-  are_real = every gap in found {
-    not is_covered(rows, gap.attribute, gap.batch) and any row in rows { row.batch == gap.batch }
-  }
+spec fn is_in_trial(batch: Text, rows: [Measurement], listed: [Text]) -> Bool {
+  listed.has(batch) or any row in rows { row.batch == batch }
+}
 
-  are_real and every row in rows {
-    every attribute: Attribute {
-      is_covered(rows, attribute, row.batch) or found.has(Gap { attribute, batch: row.batch })
+// Says that the gaps are each attribute of which a batch in the trial has no reading after day 0,
+// and no others.
+pub spec fn are_gaps_of(found: [Gap], rows: [Measurement], listed: [Text]) -> Bool {
+  opaque
+  every attribute: Attribute {
+    every batch: Text {
+      found.has(Gap { attribute, batch })
+        == (is_in_trial(batch, rows, listed) and not is_covered(rows, attribute, batch))
     }
   }
 }
 
-// Returns the gaps by attribute, and then by each batch's first row.
-pub fn gaps(measurements: [Measurement]) -> List<Gap> {
-  claim are_gaps_of(result, measurements)
+// Returns the gaps by attribute, and then by batch. The `listed` batches come first, and needn't
+// have any rows. Others go by their first row.
+pub fn gaps(measurements: [Measurement], listed: [Text]) -> List<Gap> {
+  claim are_gaps_of(result, measurements, listed)
 
-  Attribute.all.flat_map(attribute => gaps_in(measurements, attribute))
+  var batches = Set.of(listed)
+  for row in measurements { batches.add(row.batch) }
+  Attribute.all.flat_map(attribute => gaps_in(measurements, batches.keys(), attribute))
 }
 
-fn gaps_in(rows: [Measurement], attribute: Attribute) -> List<Gap> {
+fn gaps_in(rows: [Measurement], batches: [Text], attribute: Attribute) -> List<Gap> {
   claim every gap in result {
-    not is_covered(rows, gap.attribute, gap.batch) and any row in rows { row.batch == gap.batch }
+    not is_covered(rows, gap.attribute, gap.batch) and batches.has(gap.batch)
   }
 
-  claim every row in rows {
-    is_covered(rows, attribute, row.batch) or result.has(Gap { attribute, batch: row.batch })
+  claim every batch in batches {
+    is_covered(rows, attribute, batch) or result.has(Gap { attribute, batch })
   }
 
   stored = rows.filter(row => row.attribute == attribute and row.day > 0.0)
   covered = Set.of(stored.map(row => row.batch))
-  batches = Set.of(rows.map(row => row.batch)).keys()
   batches.filter(batch => not covered.has(batch)).map(batch => Gap { attribute, batch })
 }

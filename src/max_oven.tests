@@ -17,6 +17,19 @@ test "only readings after day 0 and above the maximum are ignored, and the rest 
   expect selection.ignored == Ignored { count: 2, above: 45 }
 }
 
+test "every batch is listed, by its first kept row if it has one" {
+  rows = rows_of([
+    "A,55,7,crunch,8",
+    "B,35,7,crunch,8",
+    "C,55,7,crunch,8",
+    "A,35,7,crunch,8",
+    "C,55,14,crunch,7",
+  ])
+
+  expect select(rows, 45).batches == ["B", "C", "A"]
+  expect select(rows, none).batches == ["A", "B", "C"]
+}
+
 expect select([], 45).ignored == Ignored { count: 0, above: 45 }
 
 test "with no maximum, every reading is kept" (rows: List<Measurement>) {

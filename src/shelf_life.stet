@@ -35,7 +35,13 @@ pub fn whole_days(days: Days) -> Int? {
   days.to_int()
 }
 
-pub fn estimate(measurements: [Measurement], limits: Limits, room: Celsius) -> ShelfLife {
+// `batches` only affects the gaps. It may name a batch that has no measurements.
+pub fn estimate(
+  measurements: [Measurement],
+  limits: Limits,
+  room: Celsius,
+  batches: [Text] = [],
+) -> ShelfLife {
   // There's no date unless every attribute has a batch with three storage temperatures of its own.
   claim if succeeds {
     every attribute: Attribute { assessment.has_three_temperatures(measurements, attribute) }
@@ -89,7 +95,7 @@ pub fn estimate(measurements: [Measurement], limits: Limits, room: Celsius) -> S
   }
 
   // The date comes with each batch and attribute that it doesn't cover, and no others.
-  claim if succeeds { coverage.are_gaps_of(result.gaps, measurements) }
+  claim if succeeds { coverage.are_gaps_of(result.gaps, measurements, batches) }
 
   var assessments = List<Assessment>(), refusals = List<Refusal>()
   for at, attribute in Attribute.all {
@@ -123,5 +129,5 @@ pub fn estimate(measurements: [Measurement], limits: Limits, room: Celsius) -> S
   if not refusals.is_empty() { fail NoDate.refused(refusals) }
   limiting = assessments.min_by(found => found.worst().cautious) else panic("none was refused")
   days = whole_days(limiting.worst().cautious) else fail NoDate.no_limit_reached
-  ShelfLife { days, limiting, assessments, gaps: coverage.gaps(measurements) }
+  ShelfLife { days, limiting, assessments, gaps: coverage.gaps(measurements, batches) }
 }

@@ -70,3 +70,10 @@ test "one attribute short of temperatures withholds the date" {
 }
 
 expect outcome([]) fails NoDate.refused([_, _, _])
+
+test "a batch with no measurements is a gap in every attribute, and leaves the date alone" {
+  rows = lasting(300.5, 200.5, 400.5)
+  life = estimate(rows, tight, 25, ["B", "A"])
+  expect life.gaps == Attribute.all.map(attribute => Gap { attribute, batch: "B" })
+  expect ShelfLife { ..life, gaps: [] } == estimate(rows, tight, 25)
+}

@@ -6,14 +6,15 @@ pub proof fn a_journey_never_makes_a_date_later(
   measurements: [Measurement],
   limits: Limits,
   room: Celsius,
+  batches: [Text],
   journey: Journey,
 ) {
-  require shelf_life.estimate(measurements, limits, room) returns _
-  require estimate(shelf_life.estimate(measurements, limits, room), journey) returns _
-  claim estimate(shelf_life.estimate(measurements, limits, room), journey).days
-    <= shelf_life.estimate(measurements, limits, room).days
+  require shelf_life.estimate(measurements, limits, room, batches) returns _
+  require estimate(shelf_life.estimate(measurements, limits, room, batches), journey) returns _
+  claim estimate(shelf_life.estimate(measurements, limits, room, batches), journey).days
+    <= shelf_life.estimate(measurements, limits, room, batches).days
 
-  in_room = shelf_life.estimate(measurements, limits, room)
+  in_room = shelf_life.estimate(measurements, limits, room, batches)
   shipped = estimate(in_room, journey)
   found = in_room.limiting
   life = found.worst()
