@@ -53,6 +53,20 @@ The life counts from packing, so it includes the legs, and so do the 100 years a
 - A fit's life is the earliest day on which any start, rate and activation energy within its 95% bound reach the limit on this journey. The fits, open shapes and pooling stay the same, but the worst batch, the safer shape and the limiting attribute are chosen anew.
 - A trial with no date gets the same refusal with a journey. Otherwise there's no date if a leg, as given, is warmer than every temperature at which some fit's boxes were stored after day 0, even if the life ends before that leg. Each such attribute gets a line, for its first such fit and that fit's first such leg: `No date: vitamin was never stored as warm as leg 2.`
 
+## Ignoring an oven that was too hot
+The hottest oven can stale a cereal in a way that a shelf never would. With [a 55 °C oven added](examples/oat-flakes-hot-oven.csv), the example gets 362 days. `--max-oven 45` ignores each reading that was taken after day 0 and stored above 45 °C:
+
+```text
+Shelf life at 25 °C: 238 days
+Limited by: rancidity in batch C
+Ignored: 27 readings stored above 45 °C
+```
+Readings at exactly that temperature stay, and so do all those from day 0. The count is of all batches and attributes. Its line ends the report's opening lines, or follows the reasons if there's no date.
+
+The answer is the one that you'd get with those readings' lines left blank, so line numbers are still your file's, three temperatures have to remain, and a leg can't be warmer than the ovens that do. There are two exceptions:
+- A row that can't be read still stops the run, whatever its temperature.
+- A batch whose rows are all ignored is still named, as not covered in each attribute.
+
 ## How it works
 For each attribute:
 1. **Rate.** A starting value, a rate and an activation energy (Ea) are fitted to all temperatures at once, by least squares. An exponential change is fitted to the values' logarithms.

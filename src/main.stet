@@ -2,6 +2,7 @@ import cli
 import io
 import ./assessment { Limit }
 import ./journey { Journey }
+import ./max_oven { Ignored }
 import ./report
 import ./shelf_life { Limits, NoDate }
 import ./shipping
@@ -16,6 +17,7 @@ const lost_output_code: u8 = 3
 // attribute (crunch, rancidity or vitamin) and value. Each limit is in its attribute's own unit.
 // A journey has 1 to 20 legs, of 1 to 3650 days each. A leg's temperature is taken as steady and
 // exact, and one that's cooler than the room is counted at the room's.
+// Readings from day 0 are never ignored, whatever temperature they're listed under.
 data Options {
   file: cli.File?,
   min_crunch: Limit,     // the least crunch that's acceptable
@@ -23,6 +25,7 @@ data Options {
   min_vitamin: Limit,    // the least vitamin content that's acceptable
   room: Celsius = 25,    // the temperature on the shelf
   journey: Journey?,     // the legs before the shelf, as days@Celsius: 14@20,30@38,7@30
+  max_oven: Celsius?,    // ignore readings that were stored above this temperature
 }
 
 Options is cli.Cli {
@@ -31,7 +34,8 @@ Options is cli.Cli {
   max_rancidity as "--max-rancidity VALUE",
   min_vitamin as "--min-vitamin VALUE",
   room as "--room CELSIUS",
-  journey as "--journey LEGS"
+  journey as "--journey LEGS",
+  max_oven as "--max-oven CELSIUS"
 }
 
 fn read_trial(file: cli.File?) -> List<Measurement> {
@@ -39,16 +43,25 @@ fn read_trial(file: cli.File?) -> List<Measurement> {
   trial.read(bytes.utf8() else fail trial.ReadError.not_utf8)
 }
 
-fn refuse(no_date: NoDate) -> u8 {
-  io.print_error(report.explain(no_date))
+fn refuse(no_date: NoDate, ignored: Ignored?) -> u8 {
+  io.print_error(report.explain(no_date, ignored))
   no_date_code
 }
 
 fn main() -> u8 {
-  // The estimate gets every row that was read, and each limit and the room from its own option.
-  claim before shelf_life.estimate(rows, given, room) {
+  // Readings are selected from every row that was read, by the maximum that was asked for.
+  claim before max_oven.select(rows, maximum) {
     last read_trial returned all_rows
       and identical(rows, all_rows)
+      and last cli.read<Options> returned asked
+      and maximum == asked.max_oven
+  }
+
+  // The estimate gets just that selection, and each limit and the room from its own option.
+  claim before shelf_life.estimate(rows, given, room, batches) {
+    last max_oven.select returned selected
+      and identical(rows, selected.kept)
+      and batches == selected.batches
       and last cli.read<Options> returned asked
       and given.crunch == asked.min_crunch
       and given.rancidity == asked.max_rancidity
@@ -57,10 +70,12 @@ fn main() -> u8 {
   }
 
   // Only that estimate's report is written, so a bad row or a refusal never comes with a date.
-  claim before report.describe(described, room) {
-    last shelf_life.estimate(_, _, estimated_for) returned estimated
+  claim before report.describe(described, room, ignored) {
+    last shelf_life.estimate(_, _, estimated_for, _) returned estimated
       and identical(described, estimated)
       and room == estimated_for
+      and last max_oven.select returned selected
+      and ignored == selected.ignored
   }
 
   // The journey that was asked for starts from that estimate, so a refusal stays a refusal.
@@ -71,12 +86,14 @@ fn main() -> u8 {
       and asked.journey == traveled
   }
 
-  claim before report.describe_journey(described, in_room, room) {
+  claim before report.describe_journey(described, in_room, room, ignored) {
     last shipping.estimate returned with_journey
       and identical(described, with_journey)
-      and last shelf_life.estimate(_, _, estimated_for) returned estimated
+      and last shelf_life.estimate(_, _, estimated_for, _) returned estimated
       and identical(in_room, estimated)
       and room == estimated_for
+      and last max_oven.select returned selected
+      and ignored == selected.ignored
   }
 
   claim before io.write_stdout(bytes) {
@@ -102,12 +119,16 @@ fn main() -> u8 {
     vitamin: options.min_vitamin,
   }
 
-  life = shelf_life.estimate(measurements, limits, options.room) catch e { return refuse(e) }
+  selection = max_oven.select(measurements, options.max_oven)
+  life = shelf_life.estimate(selection.kept, limits, options.room, selection.batches) catch e {
+    return refuse(e, selection.ignored)
+  }
+
   output = if options.journey is some(route) {
-    shipped = shipping.estimate(life, route) catch e { return refuse(e) }
-    report.describe_journey(shipped, life, options.room)
+    shipped = shipping.estimate(life, route) catch e { return refuse(e, selection.ignored) }
+    report.describe_journey(shipped, life, options.room, selection.ignored)
   } else {
-    report.describe(life, options.room)
+    report.describe(life, options.room, selection.ignored)
   }
 
   io.write_stdout(output) catch e {

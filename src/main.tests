@@ -1,6 +1,7 @@
 import server/scenarios { CommandResult, run_command }
 
 const example: Str = embed "../examples/oat-flakes.csv"
+const hot_example: Str = embed "../examples/oat-flakes-hot-oven.csv"
 const example_report: Str = embed "../examples/oat-flakes.txt"
 const journey_report: Str = embed "../examples/oat-flakes-journey.txt"
 const usual_limits = "--min-crunch 6 --max-rancidity 4 --min-vitamin 75"
@@ -180,8 +181,8 @@ test "a batch to each oven gives no date" with scenarios {
 }
 
 // Returns the report's lines, as far as the first blank one.
-fn opening(input: Str) -> List<Text> {
-  outcome = run_command(usual_limits, input: input)
+fn opening(input: Str, options: Str = usual_limits) -> List<Text> {
+  outcome = run_command(options, input: input)
   expect outcome.exit_code == 0 and outcome.stderr == ""
   outcome.stdout.cut_text("\n\n").0.lines().map(line => "{line}")
 }
@@ -378,5 +379,138 @@ test "a leg's temperature is read as the room's is" with scenarios {
         expect outcome.exit_code == 2
       }
     }
+  })
+}
+
+// Returns a report with one more line at the end of its opening lines.
+fn with_line(text: Str, line: Str) -> Text {
+  (top, some(tables)) = text.cut_text("\n\n") else panic("a report has tables")
+  "{top}\n{line}\n\n{tables}"
+}
+
+test "an oven that was too hot is ignored on request, and the report says so" with scenarios {
+  with_tool(() => {
+    expect headline(usual_limits, hot_example).starts_with("Shelf life at 25 °C: 362 days")
+    expect run_command("{usual_limits} --max-oven 45", input: hot_example) == CommandResult {
+      stdout: with_line(example_report, "Ignored: 27 readings stored above 45 °C"),
+    }
+
+    options = "{usual_limits} --max-oven 50 --journey 14@20,30@38,7@30"
+    expect run_command(options, input: hot_example) == CommandResult {
+      stdout: with_line(journey_report, "Ignored: 27 readings stored above 50 °C"),
+    }
+  })
+}
+
+test "readings from day 0, or at exactly the maximum, stay" with scenarios {
+  with_tool(() => {
+    input = example.replace(",25,0,", ",55,0,") + "B,47.51,21,vitamin,60.0\n"
+    expect run_command("{usual_limits} --max-oven 47.5", input: input) == CommandResult {
+      stdout: with_line(example_report, "Ignored: 1 reading stored above 47.5 °C"),
+    }
+
+    expect run_command("trial.csv {usual_limits} --max-oven 45") == CommandResult {
+      stdout: with_line(example_report, "Ignored: 0 readings stored above 45 °C"),
+    }
+  })
+}
+
+test "the count of ignored readings follows the reasons for no date" with scenarios {
+  with_tool(() => {
+    reason = "was measured after day 0 at 2 temperatures, and needs 3"
+    expect run_command("{usual_limits} --max-oven 44.99", input: hot_example) == CommandResult {
+      exit_code: 1,
+      stderr: "No date: crunch {reason}.\nNo date: rancidity {reason}.\nNo date: vitamin {reason}.\n"
+        + "Ignored: 63 readings stored above 44.99 °C\n",
+    }
+
+    expect run_command("trial.csv {usual_limits} --room -60 --max-oven 45") == CommandResult {
+      exit_code: 1,
+      stderr: "No date: nothing reaches its limit in 100 years, so check the limits and the "
+        + "measurements.\nIgnored: 0 readings stored above 45 °C\n",
+    }
+  })
+}
+
+test "an ignored oven doesn't vouch for a warm leg" with scenarios {
+  with_tool(() => {
+    options = "{usual_limits} --max-oven 50 --journey 10@30,2@48"
+    reason = "was never stored as warm as leg 2"
+    expect run_command(options, input: hot_example) == CommandResult {
+      exit_code: 1,
+      stderr: "No date: crunch {reason}.\n"
+        + "No date: rancidity in batch A {reason} (the batch isn't pooled with others).\n"
+        + "No date: vitamin {reason}.\n"
+        + "Ignored: 27 readings stored above 50 °C\n",
+    }
+  })
+}
+
+test "ignored readings still count as lines" with scenarios {
+  with_tool(() => {
+    input = hot_example.replace(",2.84", ",0.284")
+    expect run_command("{usual_limits} --max-oven 45", input: input) == CommandResult {
+      exit_code: 1,
+      stderr: "No date: line 111: rancidity in batch C looks like a slipped decimal point.\n"
+        + "Ignored: 27 readings stored above 45 °C\n",
+    }
+  })
+}
+
+test "a row that can't be read stops the run, even from an ignored oven" with scenarios {
+  with_tool(() => {
+    expect run_command("{usual_limits} --max-oven 45", input: example + "A,55,7,crunch,\n")
+      == rejected(`line 119: value must be 0 or a positive number (1e-30 to 1e30), but it is ""`)
+  })
+}
+
+test "a batch whose rows are all ignored is named as not covered" with scenarios {
+  with_tool(() => {
+    input = example + "D,55,7,rancidity,3.5\n"
+    expect opening(input, "{usual_limits} --max-oven 45 --journey 14@20,30@38,7@30") == [
+      "Shelf life with the journey, then at 25 °C: 174 days",
+      "Limited by: rancidity in batch C",
+      "Not covered: crunch in batch D",
+      "Not covered: rancidity in batch D",
+      "Not covered: vitamin in batch D",
+      "Left on arrival: 123 days",
+      "Ignored: 1 reading stored above 45 °C",
+    ]
+  })
+}
+
+test "an attribute whose readings in a batch are all ignored isn't covered there" with scenarios {
+  with_tool(() => {
+    input = example_without(row => row.starts_with("C") and row.contains("rancidity"))
+    expect opening(input + "\nC,55,7,rancidity,2.24", "{usual_limits} --max-oven 45") == [
+      "Shelf life at 25 °C: 298 days",
+      "Limited by: rancidity in batch B",
+      "Not covered: rancidity in batch C",
+      "Ignored: 1 reading stored above 45 °C",
+    ]
+  })
+}
+
+test "the maximum is read as the room is, and a bad one is refused by name" with scenarios {
+  with_tool(() => {
+    for text in ["45C", "45.555", "45.550", "+45", "1e2", "-5", "200", "200.01", "318", "NaN", ""] {
+      as_room = run_command("trial.csv {usual_limits} --room={text}")
+      outcome = run_command("trial.csv {usual_limits} --max-oven={text}")
+      if as_room.exit_code == 2 {
+        message = as_room.stderr.replace("--room", "--max-oven")
+        expect outcome == CommandResult { exit_code: 2, stderr: message }
+        expect message.contains("--max-oven")
+      } else {
+        expect outcome.exit_code != 2
+      }
+    }
+
+    for option in ["--max-oven 45C", "--max-oven"] {
+      outcome = run_command("trial.csv {usual_limits} {option}")
+      expect outcome.exit_code == 2 and outcome.stdout == ""
+      expect outcome.stderr.contains("--max-oven")
+    }
+
+    expect run_command("--help").stdout.contains("--max-oven CELSIUS")
   })
 }

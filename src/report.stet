@@ -6,6 +6,7 @@ import ./arrhenius
 import ./assessment { Assessment, Days, Refusal }
 import ./coverage { Gap }
 import ./journey { Arrival }
+import ./max_oven { Ignored }
 import ./shape { Scale }
 import ./shelf_life { NoDate, ShelfLife }
 import ./shipping { ShippedLife }
@@ -28,13 +29,25 @@ fn gap_lines(gaps: [Gap]) -> Text {
   gaps.map(gap => "Not covered: {subject(gap.attribute, gap.batch)}\n").join("")
 }
 
-pub fn describe(life: ShelfLife, room: Celsius) -> Text {
-  claim result.starts_with(headline(life, room) + gap_lines(life.gaps) + "\n")
+// How many readings were ignored, and above what temperature, if a maximum was given.
+spec fn disclosure(ignored: Ignored?) -> Text {
+  hot = ignored else return ""
+  plural = if hot.count == 1 { "" } else { "s" }
+  "Ignored: {hot.count} reading{plural} stored above {degrees(hot.above)}\n"
+}
+
+fn ignored_line(ignored: Ignored?) -> Text {
+  hot = ignored else return ""
+  "Ignored: {with_unit(hot.count, "reading")} stored above {degrees(hot.above)}\n"
+}
+
+pub fn describe(life: ShelfLife, room: Celsius, ignored: Ignored? = none) -> Text {
+  claim result.starts_with(headline(life, room) + gap_lines(life.gaps) + disclosure(ignored) + "\n")
 
   """
-    Shelf life at {degrees(room)}: {with_unit(life.days)}
+    Shelf life at {degrees(room)}: {with_unit(life.days, "day")}
     Limited by: {subject(life.limiting.scale.attribute, life.limiting.worst().group.batch)}
-    {gap_lines(life.gaps)}
+    {gap_lines(life.gaps)}{ignored_line(ignored)}
     Days to each limit, with 95% confidence
     {room_tables(life.assessments, room)}
     """
@@ -52,16 +65,25 @@ spec fn journey_headline(life: ShippedLife, room: Celsius) -> Text {
     + "Limited by: {life.limiting.attribute.name}{batch}\n"
 }
 
-pub fn describe_journey(life: ShippedLife, in_room: ShelfLife, room: Celsius) -> Text {
+pub fn describe_journey(
+  life: ShippedLife,
+  in_room: ShelfLife,
+  room: Celsius,
+  ignored: Ignored?,
+) -> Text {
   claim result.starts_with(
-    journey_headline(life, room) + gap_lines(in_room.gaps) + "Left on arrival: "
+    journey_headline(life, room)
+      + gap_lines(in_room.gaps)
+      + "Left on arrival: {remainder(life.journey.arrival(life.days))}\n"
+      + disclosure(ignored)
+      + "\n"
   )
 
   """
-    Shelf life with the journey, then at {degrees(room)}: {with_unit(life.days)}
+    Shelf life with the journey, then at {degrees(room)}: {with_unit(life.days, "day")}
     Limited by: {subject(life.limiting.attribute, life.limiting.batch)}
     {gap_lines(in_room.gaps)}Left on arrival: {remainder(life.journey.arrival(life.days))}
-
+    {ignored_line(ignored)}
     Days to each limit, if the journey ended after each leg
     {leg_table(life, room)}
     Days to each limit without the journey, with 95% confidence
@@ -70,13 +92,13 @@ pub fn describe_journey(life: ShippedLife, in_room: ShelfLife, room: Celsius) ->
 }
 
 // `with_noun` would put a comma in the number, which a script may be reading.
-fn with_unit(days: Int) -> Text {
-  if days == 1 { "{days} day" } else { "{days} days" }
+fn with_unit(count: Int, unit: Str) -> Text {
+  if count == 1 { "{count} {unit}" } else { "{count} {unit}s" }
 }
 
 fn remainder(arrival: Arrival) -> Text {
   match arrival {
-    :left(days) => with_unit(days)
+    :left(days) => with_unit(days, "day")
     :runs_out(leg_number) => "none, it runs out in leg {leg_number}"
   }
 }
@@ -202,13 +224,15 @@ fn subject(attribute: Attribute, batch: Text?) -> Text {
   "{attribute.name} in batch {printf.replace_control_chars(name)}"
 }
 
-pub fn explain(no_date: NoDate) -> Text {
-  match no_date {
+pub fn explain(no_date: NoDate, ignored: Ignored? = none) -> Text {
+  reasons = match no_date {
     :refused(refusals) =>
       refusals.flat_map(refusal => objections(refusal)).map(why => "No date: {why}.").join("\n")
     :no_limit_reached =>
       "No date: nothing reaches its limit in 100 years, so check the limits and the measurements."
   }
+
+  "{reasons}\n{ignored_line(ignored)}".trim_suffix("\n")
 }
 
 fn slip(row: Measurement) -> Text {
