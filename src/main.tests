@@ -1,3 +1,4 @@
+import random
 import server/scenarios { CommandResult, run_command }
 
 const example: Str = embed "../examples/oat-flakes.csv"
@@ -512,5 +513,55 @@ test "the maximum is read as the room is, and a bad one is refused by name" with
     }
 
     expect run_command("--help").stdout.contains("--max-oven CELSIUS")
+  })
+}
+
+// The ticket's words, applied to a line of the file.
+fn is_stored_above(line: Str, maximum: F64) -> Bool {
+  cells = line.split(',').list()
+  cells[1].to_float() is some(celsius) and celsius > maximum and cells[2] != "0"
+}
+
+// The hot example, shuffled, with wild values above 50 °C and some assays missing or only fresh.
+fn untidy_trial(seed: u64) -> List<Text> {
+  var rng = random.new(seed), rows = List<Text>()
+  for row in hot_example.lines()[1..] {
+    wild = ["0", "1e-30", "0.5", "900", "1e30"][rng.below(5)]
+    is_hot = is_stored_above(row, 50.0)
+    is_skipped = match row[0] {
+      'B' => seed % 2 == 0 and row.contains("vitamin")
+      'C' => seed % 3 == 0 and row.contains("vitamin") and not row.contains(",0,")
+      else => false
+    }
+
+    if is_hot {
+      rows.push("{row.cut_last(',').0},{wild}")
+    } else if not is_skipped {
+      rows.push(row.replace(",25,0,", if rng.below(2) == 0 { ",25,0," } else { ",60,0," }))
+    }
+  }
+
+  rng.shuffle(edit rows)
+  rows.insert(0, hot_example.lines()[0])
+  rows
+}
+
+test "the answer is the one for blank lines in place of the ignored readings" with scenarios {
+  lines = untidy_trial(u64(each(0..8)))
+  maximum = each(40.0, 45.0, 54.99, 55.0)
+  options = usual_limits + each("", " --journey 10@30,20@44")
+  blanked = lines.map(line => if is_stored_above(line, maximum) { "" } else { line[..] })
+  count = blanked.count(line => line.is_empty())
+  notice = "Ignored: {count} readings stored above {maximum} °C"
+  with_tool(() => {
+    var expected = run_command(options, input: blanked.join("\n"))
+    if expected.exit_code == 0 {
+      expected.stdout = with_line(expected.stdout, notice)
+    } else {
+      expect expected.exit_code == 1 and maximum != 45.0
+      expected.stderr += "{notice}\n"
+    }
+
+    expect run_command("{options} --max-oven {maximum}", input: lines.join("\n")) == expected
   })
 }

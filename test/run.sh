@@ -28,6 +28,13 @@ printf '%s\n' 'Shelf life with the journey, then at 25 °C: 167 days' \
   'Limited by: crunch in batch 77' 'Left on arrival: 127 days' > expected
 head -n 3 report | diff expected -
 
+# An oven whose readings are nonsense is ignored, and counted in plain digits.
+awk -F, -v OFS=, '{ print } $2 == 45 && $3 > 0 { $2 = 55; $5 = NR % 97; print }' large.csv > hot.csv
+estimate --max-oven 45 hot.csv > report
+printf '%s\n' 'Shelf life at 25 °C: 250 days' 'Limited by: crunch in batch 77' \
+  'Ignored: 59400 readings stored above 45 °C' > expected
+head -n 3 report | diff expected -
+
 # A report that can't be written is a failure.
 if [ -c /dev/full ]; then
   code=0
