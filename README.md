@@ -91,7 +91,7 @@ The rule has limits, so still check what you type:
 - A true reading can look slipped. With rancidity that starts at 0.5 and noise of 0.15, up to 1% of sound simulated trials were refused.
 
 ## How far it's checked
-**Proved,** from the rows as they were read, for every run that gives a date:
+**Proved,** from the rows as they were read, less any that `--max-oven` ignores, for every run that gives a date:
 - For each attribute, one batch was itself measured after day 0 at three different temperatures. So was each batch that stands alone.
 - The search for slipped decimal points was run for each attribute, and found none.
 - Every reading of an attribute is in just one of its fits. Either one pooled fit has them all, or each batch with readings of it has a fit of just its own. No reading above 0 is replaced by another value.
@@ -109,12 +109,19 @@ The rule has limits, so still check what you type:
 - The report begins with that date, and the attribute and batch of the fit that set it.
 - What's left of a life is that life less the legs' days. If that's below 0, the leg that's found is the first to end after it.
 
+**Proved** of `--max-oven`:
+- Just the readings after day 0 and above that temperature are ignored. The date is worked out from all of the others, unchanged and in order. Without the option, none is ignored.
+- What an ignored reading measured never changes the date. Two trials that were read, and differ only in those values, give the calculation the same readings and batches, and the report the same count.
+- With the option, a report's opening lines end with the true count of ignored readings, with or without a journey. Without it, there's no such line.
+- A batch whose rows are all ignored is still in the date's list of gaps.
+
 The proofs stop at the arithmetic. They show that the right readings go into each calculation, and that its answer is obeyed, but not that the answer is right. Nor do they show that a run finishes, or ever gives a date.
 
 **Only tested:**
 - The numbers themselves: the fits, which shapes are left open, the p-values, the two cross-checks, and the bounds. They're compared with exact trials, statistical tables and a separate calculation in test/reference.py, which needs Python 3.
 - A fit's cautious life on a journey, with cool legs counted at the room's temperature and the 100 years counted from packing. It's compared with exact trials, a fine grid of energies and test/reference.py, and is too late in about one simulated trial in twenty.
 - Reading `--journey`, which fit and leg its refusal names, the table of legs, and the words after "Left on arrival".
+- Reading `--max-oven`, how its temperature is written, and the "Ignored" line after a refusal. The whole answer is compared with the one for a file with those lines left blank.
 - That the search for slips finds just what its rule says, and names the right lines. It's compared with a slow model of the rule.
 - That the bound is cautious. In simulated trials, it's too late about one time in twenty, or less often. That includes a batch that's clearly the worst, and exponential change with constant noise, where the tests allow 30 trials in 400.
 - That a clearly bad batch is found among as many as a hundred good ones, and when it was stored differently from them.

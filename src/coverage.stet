@@ -18,10 +18,15 @@ spec fn is_in_trial(batch: Text, rows: [Measurement], listed: [Text]) -> Bool {
 // and no others.
 pub spec fn are_gaps_of(found: [Gap], rows: [Measurement], listed: [Text]) -> Bool {
   opaque
-  every attribute: Attribute {
+  are_real = every gap in found {
+    not is_covered(rows, gap.attribute, gap.batch) and is_in_trial(gap.batch, rows, listed)
+  }
+
+  are_real and every attribute: Attribute {
     every batch: Text {
-      found.has(Gap { attribute, batch })
-        == (is_in_trial(batch, rows, listed) and not is_covered(rows, attribute, batch))
+      if is_in_trial(batch, rows, listed) {
+        is_covered(rows, attribute, batch) or found.has(Gap { attribute, batch })
+      }
     }
   }
 }
@@ -31,9 +36,14 @@ pub spec fn are_gaps_of(found: [Gap], rows: [Measurement], listed: [Text]) -> Bo
 pub fn gaps(measurements: [Measurement], listed: [Text]) -> List<Gap> {
   claim are_gaps_of(result, measurements, listed)
 
-  var batches = Set.of(listed)
-  for row in measurements { batches.add(row.batch) }
-  Attribute.all.flat_map(attribute => gaps_in(measurements, batches.keys(), attribute))
+  batches = batch_names(measurements, listed)
+  Attribute.all.flat_map(attribute => gaps_in(measurements, batches, attribute))
+}
+
+fn batch_names(rows: [Measurement], listed: [Text]) -> List<Text> {
+  claim every batch: Text { result.has(batch) == is_in_trial(batch, rows, listed) }
+
+  Set.of(listed + rows.map(row => row.batch)).keys()
 }
 
 fn gaps_in(rows: [Measurement], batches: [Text], attribute: Attribute) -> List<Gap> {

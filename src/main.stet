@@ -96,6 +96,10 @@ fn main() -> u8 {
       and ignored == selected.ignored
   }
 
+  claim before report.explain(_, ignored) {
+    last max_oven.select returned selected and ignored == selected.ignored
+  }
+
   claim before io.write_stdout(bytes) {
     last cli.read<Options> returned asked
       and if asked.journey is none {
