@@ -1,0 +1,53 @@
+# Reviews
+
+## 2027-01-07, of commit 093ec94
+Two bugs were found. Each gives far too late a date, with exit 0 and no warning. Every run below has the limits `--min-crunch 6 --max-rancidity 4 --min-vitamin 75`. All of the data is made up.
+
+### Bug 1: two good batches hide the worst one, if its change has another shape
+Batches A and B go rancid in a straight line, on day 450. Batch C does so exponentially, on day 300. All three follow the Arrhenius equation exactly, and share their ovens and days.
+
+```sh
+awk 'BEGIN { print "batch,temperature,day,attribute,value"
+  for (b = 1; b <= 3; b++) for (t = 35; t <= 45; t += 5) for (d = (t > 35) * 7; d <= 28; d += 7) {
+    age = d * exp(8400 * (1 / 298.15 - 1 / (t + 273.15))); row = substr("ABC", b, 1) "," t "," d
+    printf "%s,rancidity,%.2f\n", row, b == 3 ? 0.8 * 5 ^ (age / 300) : 0.8 + 3.2 * age / 450
+    printf "%s,crunch,%.2f\n%s,vitamin,%.1f\n", row, 9 - age / 300, row, 100 - age / 40 } }' > shapes.csv
+```
+- **Right:** at most 300 days, limited by batch C, or else no date. SPEC.md says that the worst batch decides when batches differ significantly, and rule 4 in NOTES.md adds "Good batches never hide it". C's rows alone get 291 days.
+- **Got:** `437 days`, `Limited by: rancidity in batch A`, beside `differ (p < 0.001)`. C is shown as the best batch, with 497 cautious days. With `--journey 30@38` it's 371 days, where C alone gets 226.
+- With noise of 0.02, the date was too late in 84% of 400 such trials, and in 4% for C alone. README.md warns only of readings that follow neither shape, and of differences too small to detect.
+
+### Bug 2: boxes in the room are passed over if it measured 25.1 °C
+README.md says to keep boxes in the room, and to give measured averages in place of settings. Here the room's boxes are listed at 25.1 °C. They read 3.47 on day 120, 4.08 on day 150 and 4.70 on day 180.
+
+```sh
+awk 'BEGIN { print "batch,temperature,day,attribute,value"; split("25.1 35 45 55", ovens)
+  for (i = 1; i <= 4; i++) for (d = (i > 1) * 30; d <= 180; d += 30) {
+    x = 1 / 298.15 - 1 / (ovens[i] + 273.15); row = "A," ovens[i] "," d
+    printf "%s,rancidity,%.2f\n", row, 1 + d * (0.02 * exp(2400 * x) + 0.0005 * exp(20400 * x))
+    printf "%s,crunch,9\n%s,vitamin,100\n", row, row } }' > room.csv
+```
+- **Right:** no date, as the same file gets with 25 in place of 25.1, or with `--room 25.1`. README.md says that there's none if boxes kept in the room clearly reach the limit first. They did by day 150, and a tenth of a degree can't account for 400 days.
+- **Got:** `549 days`, and the same with 25.01. With `--journey 200@25.1`, which is just how those boxes were stored, it's `546 days` and `Left on arrival: 346 days`.
+- The letter of NOTES.md ("at the room's temperature, or cooler") allows this. It's counted as a bug since a user who follows both pieces of README.md's advice loses the check whenever the room runs a little warm.
+
+### For the owner to decide
+These could hurt a user, but may be as you want them. README.md doesn't warn of the first four:
+- **Scores that never move count as certain.** A 14-day trial whose whole-number crunch scores were all 9 showed crunch as "not reached" in 100 years. It got 499 days, though crunch lasts 300.
+- **A second `--journey` silently replaces the first.** On the example, `--journey 30@38 --journey 7@30` gives 234 days, for the last leg alone. Joined by a comma, they give 174.
+- **Fahrenheit passes for Celsius.** The example with its ovens as 95, 104 and 113 gets 5667 days.
+- **A room that's warmer than every oven gets a date,** as with `--room 60` on the example, though a leg at 45.01 °C is refused.
+
+README.md names these gaps, and each is still there:
+- A second reaction in the heat, with no boxes in the room: 1724 days for a cereal that lasts 286. Crunch that bottoms out at 0: 0 days for one that lasts 100.
+- Pooling, when a batch that's 15% faster has the hottest oven to itself among ten good ones: with noise of 0.2, too late for it in 26 of 60 trials, with dates up to 391 days for a life of 300.
+- Ovens half a degree off: too late in 23% of 400 trials. Zeros for values under 0.3: 28%. Three rows from each box: 20%. The example's rows pasted twice get 246 days for 238.
+- Typos in the example's 2.84 (line 93): 2.48 gives 253 days, 0 gives 327 and 0.0284 gives 345. Two slips that hide each other give 298.
+- Without batch C's rancidity, the example gets 298 days and a "Not covered" line. Cut short just before batch C, it gets 298 with nothing to show that C is missing.
+
+### Also tried, with no bug found
+- **Options:** the edges and odd spellings of `--max-oven` and `--journey`, the two together, and rooms from -100 to 200 °C.
+- **Files:** a byte-order mark, CRLF, lone CRs, UTF-16, semicolons, a line break in a batch's name, and line numbers after blank rows and notes of several lines. Also a link, a pipe, a folder, closed streams, the report as input, and the example cut at every byte.
+- **4,000 random trials,** many with extreme values. None panicked, no journey made a date later, and `--max-oven` always matched the file with those lines left blank. Reordering the rows changed the date only in four that had a reading on day 1e30.
+- **Caution:** 46 simulated setups, of 600 or 2,000 trials each. The date was too late in at most 8.5%. The highest rates were for short trials of one batch, and that setup gave 7% over 2,000.
+- **Size:** 2,000 batches take 4 s. With each batch's own measured temperatures, they take 12 s if those are within half a degree of the settings, and 46 s within 2.4 degrees.
