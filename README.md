@@ -91,31 +91,37 @@ The rule has limits, so still check what you type:
 - A true reading can look slipped. With rancidity that starts at 0.5 and noise of 0.15, up to 1% of sound simulated trials were refused.
 
 ## How far it's checked
-**Proved,** from the rows as they were read, less any that `--max-oven` ignores, for every run that gives a date:
-- For each attribute, one batch was itself measured after day 0 at three different temperatures. So was each batch that stands alone.
-- The search for slipped decimal points was run for each attribute, and found none.
-- Every reading of an attribute is in just one of its fits. Either one pooled fit has them all, or each batch with readings of it has a fit of just its own. No reading above 0 is replaced by another value.
-- Batches are pooled only if the p-value for all of them is at least 0.25, and each batch's own is at least 0.001, both against the scatter of the batches' own fits.
-- Every fit is made for the room that was asked for, and judged against its own attribute's limit. None failed the check for staling that heat slows, or the one against the room's boxes.
-- The date is no later than the cautious life of any of those fits. If both shapes were left open, that goes for both. It's the shortest of the reported lives, rounded down.
-- The date's list of gaps has each batch and attribute with no reading after day 0, and no others. The "Not covered" lines are made from that list.
-- Without a journey, the report begins with that date, the attribute that set it, and its worst batch unless they were pooled. A report is the only thing that the command writes to standard output, apart from help, so a refusal or a reading error never comes with a date.
+The proofs show that the right readings go into each calculation, and that its answer is obeyed. **They don't show that the answer is right,** so it isn't proved that your cereal lasts until the date. Nor do they show that a run finishes, or ever gives a date. They start once the file and the options have been read.
+
+Below, a *fit* is the curve for one attribute, in one batch or in pooled batches. Its *cautious life* is the 95% bound on the days until it reaches the limit. A shape, straight or exponential, is *open* if it wasn't ruled out.
+
+**Proved** of every date, from the readings that weren't ignored:
+- For each attribute, one batch was itself measured after day 0 at three different temperatures. So was each batch that has a fit of its own in the report.
+- Every reading is used once in each open shape: in one pooled fit, or else in its own batch's. No reading above 0 is replaced by another value.
+- Batches are pooled only if the p-value for all of them together is at least 0.25, and each batch's own is at least 0.001.
+- Every fit is made for the room that you asked for, and judged against its own attribute's limit.
+- The date is no later than the cautious life of any fit, in any open shape. Without a journey, it's the shortest of the reported lives, rounded down.
+- The search for slipped decimal points found none, and each fit in the report passed both cross-checks. What those checks catch is only tested.
+- The list behind the "Not covered" lines has each batch and attribute with no reading after day 0, and no others.
+- The report begins with the date and the attribute that set it. It names the batch too, unless they were pooled.
+- Only a report or the help goes to standard output, so a refusal or a bad row never comes with a date.
+
+Two of those promise less than they may seem to, and [REVIEWS.md](REVIEWS.md) has a date that's far too late for each:
+- Shapes are ruled out for all batches together. If the worst batch changes in another shape than the rest, the date can outlast it.
+- The cross-check against boxes in the room uses only those listed at the room's temperature or below. In a 25 °C room, it passes over boxes listed at 25.1 °C.
 
 **Proved** of a journey:
-- Its date starts from the date without it, so a journey never turns a refusal into a date.
-- The date is never later than the one without the journey. Adding legs to its end never makes it later.
-- The date is no later than any fit's cautious life on the journey that was asked for, in any attribute and any open shape. It's the shortest of their lives after any number of the legs, rounded down.
-- The journey is refused just if a leg is warmer than all that some fit's boxes were stored at after day 0.
-- The report begins with that date, and the attribute and batch of the fit that set it.
-- What's left of a life is that life less the legs' days. If that's below 0, the leg that's found is the first to end after it.
+- It never turns a refusal into a date.
+- It never makes a date later, and nor does adding legs to its end.
+- Its date is no later than any fit's cautious life on that journey, in any open shape. It's the shortest of those lives, after any number of the legs, rounded down.
+- A trial that has a date loses it if, and only if, a leg is warmer than all of the ovens behind some fit.
+- The days left on arrival are the life less the legs' days. If the life runs out on the way, the right leg is found.
 
 **Proved** of `--max-oven`:
-- Just the readings after day 0 and above that temperature are ignored. The date is worked out from all of the others, unchanged and in order. Without the option, none is ignored.
-- What an ignored reading measured never changes the date. Two trials that were read, and differ only in those values, give the calculation the same readings and batches, and the report the same count.
-- With the option, a report's opening lines end with the true count of ignored readings, with or without a journey. Without it, there's no such line.
-- A batch whose rows are all ignored is still in the date's list of gaps.
-
-The proofs stop at the arithmetic. They show that the right readings go into each calculation, and that its answer is obeyed, but not that the answer is right. Nor do they show that a run finishes, or ever gives a date.
+- It ignores the readings that were taken after day 0 and stored above that temperature, and no others. Without the option, none is ignored.
+- What an ignored reading measured never changes the date, as long as its row can be read.
+- A report's opening lines end with the true count of ignored readings, with or without a journey. Without the option, there's no such line.
+- A batch whose rows are all ignored is still in the list behind the "Not covered" lines.
 
 **Only tested:**
 - The numbers themselves: the fits, which shapes are left open, the p-values, the two cross-checks, and the bounds. They're compared with exact trials, statistical tables and a separate calculation in test/reference.py, which needs Python 3.
@@ -127,7 +133,8 @@ The proofs stop at the arithmetic. They show that the right readings go into eac
 - That a clearly bad batch is found among as many as a hundred good ones, and when it was stored differently from them.
 - That a good trial does get a date, and which attribute and batch a tie names.
 - Reading the CSV: that no row is lost, and that a bad one is noticed.
-- That each gap gets one "Not covered" line, in the right words and order.
+- Reading the limits and `--room`.
+- The words and order of the "Not covered" lines, and that none is lost or repeated.
 - The rest of the report, and the exit codes.
 
 **Checked on every run:** numbers are in range as they're read, and no life is negative or NaN.
