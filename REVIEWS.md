@@ -51,3 +51,63 @@ README.md names these gaps, and each is still there:
 - **4,000 random trials,** many with extreme values. None panicked, no journey made a date later, and `--max-oven` always matched the file with those lines left blank. Reordering the rows changed the date only in four that had a reading on day 1e30.
 - **Caution:** 46 simulated setups, of 600 or 2,000 trials each. The date was too late in at most 8.5%. The highest rates were for short trials of one batch, and that setup gave 7% over 2,000.
 - **Size:** 2,000 batches take 4 s. With each batch's own measured temperatures, they take 12 s if those are within half a degree of the settings, and 46 s within 2.4 degrees.
+
+## 2027-01-07, second review, of commit bf73aae
+Three more bugs were found, all in the cross-checks. The first two give far too late a date, with exit 0 and no warning. They use the cereal of bug 2, which is rancid by day 150, but with its room boxes listed at 25 °C or below. The limits are as above, and all of the data is made up. The code hasn't changed, so bugs 1 and 2 are still open.
+
+### Bug 3: with readings that are 5% off, boxes that went rancid in the room don't withhold the date
+Each reading is 5% high or low, by turns. The room's boxes read 1.05, 1.53, 2.34, 2.70, 3.63, 3.87 and 4.92, from day 0 to day 180.
+
+```sh
+awk 'BEGIN { print "batch,temperature,day,attribute,value"
+  for (t = 25; t <= 55; t += 10) for (d = (t > 25) * 30; d <= 180; d += 30) {
+    x = 1 / 298.15 - 1 / (t + 273.15); row = "A," t "," d; error = d % 60 ? 0.95 : 1.05
+    printf "%s,rancidity,%.2f\n", row, error * (1 + d * (0.02 * exp(2400 * x) + 0.0005 * exp(20400 * x)))
+    printf "%s,crunch,9\n%s,vitamin,100\n", row, row } }' > noisy.csv
+```
+- **Right:** no date, as with errors of 4%, or one of about 150 days. NOTES.md gives none if the room's boxes, at their own measured rate, clearly (p < 0.001) pass the limit first. A line through their seven readings is at 11.1 on day 482, which is over 15 standard errors past the limit of 4 (p < 0.0001).
+- **Got:** `482 days`, though a box in the room was measured past the limit on day 180. With `--journey 180@25`, it says `Left on arrival: 302 days`. With `--max-oven 45`, it's 157 days.
+- With random noise in place of turns, the date was over 300 days in 14 of 400 trials at 3%, in 166 at 5% and in 288 at 10%. README.md warns of this cereal only when there are "no boxes in the room".
+
+### Bug 4: both cross-checks are lost if each box has its own temperature
+A box that's taken out on day 30 has another measured average than one that stays until day 180. Here they're listed at 24.99, 24.98 and so on down to 24.94 °C, and likewise in each oven. There's no noise.
+
+```sh
+awk 'BEGIN { print "batch,temperature,day,attribute,value"
+  for (t = 25; t <= 55; t += 10) for (d = (t > 25) * 30; d <= 180; d += 30) {
+    x = 1 / 298.15 - 1 / (t + 273.15); row = "A," (t - d / 3000) "," d
+    printf "%s,rancidity,%.2f\n", row, 1 + d * (0.02 * exp(2400 * x) + 0.0005 * exp(20400 * x))
+    printf "%s,crunch,9\n%s,vitamin,100\n", row, row } }' > boxes.csv
+```
+- **Right:** no date, as the same values get under 25, 35, 45 and 55. The room's boxes read 4.08 on day 150 and 4.69 on day 180. All were cooler than 25 °C, so unlike bug 2, this breaks the letter of NOTES.md.
+- **Got:** `545 days`.
+- The comparison between ovens is lost too. Crunch that falls from 9 by 0.02, 0.004 and 0.03 a day at 35, 45 and 55 °C is refused, since heat slows it. With each later box listed 0.1 °C cooler than the last, it gets 321 days, though the 35 °C boxes were at the limit on day 150.
+- README.md suggests one average for each oven. But it doesn't require that, and nothing says that the checks were skipped.
+
+### Bug 5: a sound trial with such temperatures is refused, for a false reason
+Crunch follows the Arrhenius equation, lasts 300 days, and is read to 0.1. Two fresh boxes both read 9.0. By day 84, it's 7.2, 6.3 and 5.2 at about 35, 40 and 45 °C.
+
+```sh
+awk 'BEGIN { print "batch,temperature,day,attribute,value"
+  for (t = 35; t <= 45; t += 5) for (d = (t > 40) * 21; d <= 84; d += 21) {
+    at = t - d / 2100; age = d * exp(7200 * (1 / 298.15 - 1 / (at + 273.15))); row = "A," at "," d
+    printf "%s,crunch,%.1f\n%s,rancidity,1\n%s,vitamin,100\n", row, 9 - age / 100, row, row } }' > sound.csv
+```
+- **Right:** about 291 days, which it gets with `at = t`. NOTES.md refuses only what clearly (p < 0.001) stales more slowly in the heat, and this plainly stales faster.
+- **Got:** exit 1, and `No date: crunch in batch A stales more slowly when it's warmer`.
+- With noise of 0.1, and each box within 0.3 °C of its oven's setting, 41 of 200 sound trials were refused like this. With one temperature for each oven, none was.
+
+### For the owner to decide
+README.md doesn't warn of the first three:
+- **A journey can outlast the boxes that were stored in just that way.** With the cereal of bug 2 in ovens at 30, 40, 50 and 60 °C, the 30 °C boxes read 4.66 on day 150. Yet `--journey 180@30` gives 477 days and `Left on arrival: 297 days`. Only boxes in the room are cross-checked, and never against a journey.
+- **Two ovens can pass for three.** The example without its 40 °C oven is refused. It gets 222 days once the last boxes at 45 °C are listed at 45.1, and 217 if unchanged boxes from a freezer are added.
+- **A limit or a room that's given twice takes its last value,** as `--journey` does. A second `--max-rancidity 5` gives the example 270 days for 238.
+- **A slip in a day can hide the worst batch.** With 840 for 84 on line 105, the example gets 298 days. Seven of the 117 such slips give more than 260.
+- **Pooling can hide a batch that's worse only when it's cool.** Five batches last 700 days and one lasts 300, but all are alike at 60 °C. With ovens at 30, 45 and 60 °C and 10% noise, the date was too late in 10 of 60 trials, and up to 522 days. For that batch alone, it never was.
+
+### Also tried, with no bug found
+- **Caution:** 260 random setups of 100 trials each, with both shapes, noise that's constant or grows with the value, repeated boxes, freezers and ovens up to 60 °C. In none was the date too late in more than 13 trials. Energies from 0 to 450 kJ/mol gave no late date either.
+- **Hiding the worst batch** behind a widely scattered one (once in 400 trials), behind a typo in a good one, or by leaving it one oven. Also a batch that's bad only in the room, among up to nine good ones.
+- **Typos in the example:** 693 wrong temperatures, wrong attributes and days with swapped digits. None gave more than 246 days.
+- **Text and options:** 16 odd spellings of a number, ditto marks and open quotes with each kind of line ending, escape codes in a name, the file pasted twice, two files, decimal commas and empty options.
+- **Size:** 500 batches that differ, with 20 legs, take 5 s.
