@@ -565,3 +565,74 @@ test "the answer is the one for blank lines in place of the ignored readings" wi
     expect run_command("{options} --max-oven {maximum}", input: lines.join("\n")) == expected
   })
 }
+
+// Batches A and B go rancid in a straight line, on day 450. Batch C does so exponentially, on 300.
+fn mixed_shapes() -> Text {
+  var input = "batch,temperature,day,attribute,value\n"
+  for batch in ["A", "B", "C"] {
+    for oven in [35, 40, 45] {
+      for day in (if oven == 35 { 0 } else { 7 })..=28 by 7 {
+        age = F64(day) * (8400.0 * (1.0 / 298.15 - 1.0 / (F64(oven) + 273.15))).exp()
+        rancidity = if batch == "C" { 0.8 * 5.0.pow(age / 300.0) } else { 0.8 + 3.2 * age / 450.0 }
+        input.add("{batch},{oven},{day},rancidity,{rancidity.to_fixed(2)}\n")
+        input.add("{batch},{oven},{day},crunch,{(9.0 - age / 300.0).to_fixed(2)}\n")
+        input.add("{batch},{oven},{day},vitamin,{(100.0 - age / 40.0).to_fixed(1)}\n")
+      }
+    }
+  }
+
+  input
+}
+
+test "good batches don't hide a worse one whose change has another shape" with scenarios {
+  report = """
+    Shelf life at 25 °C: 291 days
+    Limited by: rancidity in batch C
+
+    Days to each limit, with 95% confidence
+    attribute  limit        days  change                              batches
+    crunch     at least 6    902  straight                            pooled (p = 1.000)
+    rancidity  at most 4     291  exponential                         differ (p < 0.001)
+    vitamin    at least 75  1006  straight (both fit; this is safer)  pooled (p = 1.000)
+
+    Fits at 25 °C
+    attribute  batch  start   per day  Ea kJ/mol  likeliest days  cautious days
+    crunch     (all)   9.00  -0.00327       70.5             918            902
+    rancidity  A      0.798  +0.00719       69.6             445            437
+    rancidity  B      0.798  +0.00719       69.6             445            437
+    rancidity  C      0.799   +0.538%       69.7             299            291
+    vitamin    (all)  100.0   -0.0242       71.2            1034           1006
+
+    Rates per day in storage
+    attribute  batch  stored at  measured  Arrhenius
+    crunch     (all)      35 °C  -0.00819   -0.00822
+    crunch     (all)      40 °C   -0.0128    -0.0128
+    crunch     (all)      45 °C   -0.0195    -0.0195
+    rancidity  A          35 °C   +0.0179    +0.0179
+    rancidity  A          40 °C   +0.0276    +0.0276
+    rancidity  A          45 °C   +0.0420    +0.0420
+    rancidity  B          35 °C   +0.0179    +0.0179
+    rancidity  B          40 °C   +0.0276    +0.0276
+    rancidity  B          45 °C   +0.0420    +0.0420
+    rancidity  C          35 °C    +1.33%     +1.34%
+    rancidity  C          40 °C    +2.08%     +2.07%
+    rancidity  C          45 °C    +3.15%     +3.15%
+    vitamin    (all)      35 °C   -0.0614    -0.0614
+    vitamin    (all)      40 °C   -0.0957    -0.0957
+    vitamin    (all)      45 °C    -0.147     -0.147
+
+    """
+
+  with_tool(() => {
+    expect run_command(usual_limits, input: mixed_shapes()) == CommandResult { stdout: report }
+    expect journey_part("30@38", input: mixed_shapes()) == """
+      Shelf life with the journey, then at 25 °C: 226 days
+      Limited by: rancidity in batch C
+      Left on arrival: 196 days
+
+      Days to each limit, if the journey ended after each leg
+      leg  days  counted at  crunch  rancidity  vitamin
+        1    30       38 °C     834        226      938
+      """
+  })
+}
