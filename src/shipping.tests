@@ -167,3 +167,65 @@ test "a batch may rely on another's hotter oven only if every open shape pools t
 
   expect pooled > 0 and apart_in_the_other_shape > 0
 }
+
+// A batch of either shape, whose rancidity rises from 2 to its limit in 200 to 500 days.
+fn any_batch(name: Str, edit rng: random.Rng) -> List<Measurement> {
+  change = shape.Shape.all[rng.below(2)]
+  (start, end) = if change is :straight { (2.0, 13.0) } else { (2.0.ln(), 13.0.ln()) }
+  recipe = Recipe {
+    start,
+    rate: (end - start) / (200.0 + 300.0 * rng.float()),
+    noise: [0.002, 0.02, 0.1][rng.below(3)],
+    seed: u64(rng.below(1_000_000)),
+    temperatures: [35, 40, 45],
+    days: [0.0, 7.0, 14.0, 21.0, 28.0],
+  }
+
+  recipe.readings(:rancidity, change, name)
+}
+
+// Returns the date without a journey and with one, or none if it's refused.
+fn dates(readings: [Measurement]) -> (Int, Int)? {
+  in_room = shelf_life.estimate(
+    with_rancidity(readings),
+    Limits { ..limits, crunch: 1.0, vitamin: 1.0 },
+    25,
+  ) catch _ {
+    return none
+  }
+
+  shipped_life = estimate(in_room, route("30@38")) catch _ {
+    panic("every oven is warmer than that")
+  }
+
+  (in_room.days, shipped_life.days)
+}
+
+test "batches that aren't pooled last no longer than any of them would alone" {
+  set_time_limit(120s)
+  var rng = random.new(1), with_one_shape = 0, with_both = 0
+  for _ in 0..150 {
+    batches = List.filled_by(2 + rng.below(3), at => any_batch("{at}", edit rng))
+    together = batches.flat_map(rows => rows)
+    models = shape.plausible_models(together, :rancidity, 25)
+    if models.any(model => model.comparison.finding is :alike(_)) { continue }
+
+    alone = batches.filter_map(rows => dates(rows))
+    if alone.size < batches.size {
+      expect dates(together) is none
+      continue
+    }
+
+    (in_room, on_journey) = dates(together) else panic("each batch has a date")
+    if models.size == 1 {
+      expect in_room == alone.map(own => own.0).min()
+        and on_journey == alone.map(own => own.1).min()
+      with_one_shape += 1
+    } else {
+      expect alone.all(own => in_room <= own.0 and on_journey <= own.1)
+      with_both += 1
+    }
+  }
+
+  expect with_one_shape > 0 and with_both > 0
+}
