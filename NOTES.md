@@ -13,9 +13,10 @@
 7. No reading is ever corrected for me, or dropped unless my `--max-oven` ignores it. Any other that has slipped, by the rule in README.md, means no date.
 8. A date always names each batch and attribute that it doesn't cover, and no others.
 9. A journey never makes a date later, nor does adding a leg to its end, and it never turns a refusal into a date.
-10. A journey's date is never later than any batch's cautious life on that journey, for any attribute, in any shape that's left open. Pooled batches share one cautious life.
+10. A journey's date is never later than any batch's cautious life on that journey, for any attribute, in any shape that's left open for that batch. Pooled batches share one cautious life.
 11. What an ignored reading measured never changes the date.
 12. With `--max-oven`, a date always says how many readings were ignored.
+13. When batches aren't pooled in any open shape, each one's own shapes bound the date.
 
 ## Other rules
 - Batches are pooled unless they differ by either of two tests: all of them together at p < 0.25, or any one against a fit of the others at p < 0.001.
@@ -37,13 +38,13 @@
 - A cereal that may be at a limit when it's fresh has a shelf life of 0 days.
 - A limit that exact data reaches exactly on day 200 gives 199 days, since the bound is always a little early.
 - In an exact tie, the first of crunch, rancidity and vitamin is named, and the first batch in the file.
-- In an exponential fit, a reading of 0 counts as half the attribute's smallest reading above 0.
+- In an exponential fit, a reading of 0 counts as half the attribute's smallest reading above 0, in any batch. A batch that takes its own shapes, and has no reading above 0, is straight.
 - An exponential rate is shown as a percentage per day, compounded continuously.
 - Temperatures in the file are rounded to 0.01 °C, and must be from -100 to 200. Days and values may have fractions, and must be 0 or from 1e-30 to 1e30.
 - Columns may come in any order. Other columns, blank rows and spaces around a cell are ignored. Case is ignored in column and attribute names, but not in batch names.
 - A quoted cell may have several lines. But if two lines of a row each have four commas, as a reading does, the run stops, since stray quotes may have joined rows.
 - A leg's days are written in digits alone, so `+7`, `7.0` and `1e1` are refused. Its temperature, like the room's, is refused if it needs more than two decimal places.
-- A leg is checked against the fits of every open shape, even one that the tables don't show. The first fit, in that refusal and in a tie, goes by shape, straight before exponential, and then by batch. Each shape has its own pooling, so a batch may be named though the tables say "pooled".
+- A leg is checked against the fits of every open shape, even one that the tables don't show. The first fit, in that refusal and in a tie, goes by shape, straight before exponential, and then by batch. Where each batch takes its own shapes, it goes by batch and then by shape, as the other refusals do. Each shape has its own pooling, so a batch may be named though the tables say "pooled".
 - `--max-oven` is compared with a reading's temperature after that's rounded to 0.01 °C, so 45.004 isn't above 45. It may be below the room's, and then it ignores boxes that were kept in the room too.
 - In the order of the "Not covered" lines, a batch's first row is its first that isn't ignored, or its very first if they all are.
 - The count of ignored readings is in plain digits, as in `1200 readings`.

@@ -14,12 +14,18 @@ pub type Limit = F64 where 1e-30 <= it <= 1e30, "must be a positive number (1e-3
 // Days in the room until a limit is reached, or infinity if it never is.
 pub type Days = F64 where 0.0 <= it <= line.horizon or it == F64.infinity()
 
-pub data Life { group: Group, likeliest: Days, cautious: Days }
+pub data Life {
+  scale: Scale,
+  is_shape_clear: Bool,  // if not, the other shape is open too, and its life is no shorter
+  group: Group,
+  likeliest: Days,
+  cautious: Days,
+}
 
 pub data Assessment {
-  scale: Scale,
+  attribute: Attribute,
   limit: Limit,
-  models: List<Model>,  // each shape that's left open, of which `scale` gave the shorter life
+  models: List<Model>,  // each shape that's left open, for all of the batches or else for each
   finding: Finding,
   lives: List<Life>,
 } where lives.size > 0
@@ -35,8 +41,6 @@ pub type Reason =
   | slowed_by_heat
   | refuted_at(Celsius)
   | never_as_warm(leg_number: Int)
-
-pub fn Assessment.is_shape_clear(self) -> Bool { @models.size == 1 }
 
 pub fn Assessment.worst(self) -> read Life {
   claim every life in @lives { result.cautious <= life.cautious }
@@ -76,18 +80,67 @@ pub spec fn has_no_slips(measurements: [Measurement], attribute: Attribute, room
 // Says that the lives come from these rows, for this room, with every reading counted once.
 pub spec fn Assessment.is_from(self, measurements: [Measurement], room: Celsius) -> Bool {
   opaque
-  shape.are_fits_of(@lives.map(life => life.group), @finding, measurements, @scale, room)
+  are_for_trial = every life in @lives {
+    life.scale.attribute == @attribute
+      and shape.keeps_values(life.scale, measurements)
+      and life.group.fit.room == room
+  }
+
+  are_for_trial
+    and if @finding is :alike(p_value) {
+      p_value >= 0.25 and @lives is [all] and shape.are_pooled([all.group], measurements, all.scale)
+    } else {
+      @has_a_life_for_each_batch(measurements)
+    }
 }
 
-// Says that the models are those of every shape that these rows leave open, including this one.
-pub spec fn Assessment.has_open_shapes(self, measurements: [Measurement], room: Celsius) -> Bool {
-  opaque
-  shape.plausible_models(measurements, @scale.attribute, room) returns _
-    and identical(@models, shape.plausible_models(measurements, @scale.attribute, room))
-    and any model in @models {
-      identical(model.scale, @scale)
-        and identical(model.comparison.groups, @lives.map(life => life.group))
+// There's one life for each batch with readings of the attribute, and it comes from just those.
+spec fn Assessment.has_a_life_for_each_batch(self, measurements: [Measurement]) -> Bool {
+  hold_their_own = every life in @lives {
+    shape.holds_its_own(life.group, measurements, life.scale)
+  }
+
+  hold_their_own and @lives.all_distinct(life => life.group.batch) and every row in measurements {
+    if row.attribute == @attribute {
+      any life in @lives { life.group.batch == row.batch }
     }
+  }
+}
+
+// Says that the models are those of every shape that these rows leave open: for each batch alone,
+// if together they leave just one open, and aren't pooled in it.
+pub spec fn are_open_shapes(
+  models: [Model],
+  measurements: [Measurement],
+  attribute: Attribute,
+  room: Celsius,
+) -> Bool {
+  opaque
+  shape.plausible_models(measurements, attribute, room) returns _
+    and if shape.plausible_models(measurements, attribute, room) is [only]
+        and only.comparison.finding is not :alike(_) {
+          shape.models_by_batch(measurements, attribute, room) returns _
+            and identical(
+              models,
+              shape.models_by_batch(measurements, attribute, room).flat_map(own => own),
+            )
+        } else {
+          identical(models, shape.plausible_models(measurements, attribute, room))
+        }
+}
+
+// Says that each life is that of a fit in one of the models.
+pub spec fn Assessment.has_lives_of_its_models(self) -> Bool {
+  every life in @lives {
+    any model in @models {
+      identical(model.scale, life.scale)
+        and any group in model.comparison.groups { identical(group, life.group) }
+    }
+  }
+}
+
+pub spec fn Assessment.has_open_shapes(self, measurements: [Measurement], room: Celsius) -> Bool {
+  are_open_shapes(@models, measurements, @attribute, room) and @has_lives_of_its_models()
 }
 
 // Says that a fit may be extrapolated: it has three storage temperatures of its own and scatter to
@@ -126,26 +179,25 @@ pub spec fn is_bound(days: F64, fit: arrhenius.Fit, scale: Scale, limit: Limit) 
 }
 
 pub spec fn Assessment.has_sound_lives(self) -> Bool {
-  every life in @lives { is_bound(life.cautious, life.group.fit, @scale, @limit) }
+  every life in @lives { is_bound(life.cautious, life.group.fit, life.scale, @limit) }
 }
 
-// Says that `days` is no more than any group's cautious bound, in any shape that the rows leave
-// open.
-pub spec fn outlasts(
-  measurements: [Measurement],
-  attribute: Attribute,
-  limit: Limit,
-  room: Celsius,
-  days: F64,
-) -> Bool {
-  shape.plausible_models(measurements, attribute, room) returns _
-    and every model in shape.plausible_models(measurements, attribute, room) {
-      every group in model.comparison.groups {
-        group.fit.scatter.freedom > 0
-          and group.fit.cautious_days(model.scale.staleness(limit)) returns _
-          and days <= group.fit.cautious_days(model.scale.staleness(limit))
-      }
+// Says that every fit, in every one of the models, passed the cross-checks, and that `days` is no
+// more than its cautious bound.
+pub spec fn outlast(models: [Model], limit: Limit, days: F64) -> Bool {
+  every model in models {
+    every group in model.comparison.groups {
+      group.fit.scatter.freedom > 0
+        and group.fit.cautious_days(model.scale.staleness(limit)) returns _
+        and is_bound(
+          group.fit.cautious_days(model.scale.staleness(limit)),
+          group.fit,
+          model.scale,
+          limit,
+        )
+        and days <= group.fit.cautious_days(model.scale.staleness(limit))
     }
+  }
 }
 
 fn storage_temperatures(measurements: [Measurement], attribute: Attribute) -> List<Celsius> {
@@ -182,6 +234,12 @@ fn has_batch_at_three_temperatures(measurements: [Measurement], attribute: Attri
   false
 }
 
+// Returns whether each batch takes the shapes that its own readings leave open, given the models
+// that all of them leave open together.
+fn takes_own_shapes(models: [Model]) -> Bool {
+  models is [only] and only.comparison.finding is not :alike(_)
+}
+
 pub fn assess(
   measurements: [Measurement],
   attribute: Attribute,
@@ -189,9 +247,7 @@ pub fn assess(
   room: Celsius,
 ) -> Assessment {
   claim if succeeds { has_three_temperatures(measurements, attribute) }
-  claim if succeeds {
-    result.scale.attribute == attribute and result.limit == limit
-  }
+  claim if succeeds { result.attribute == attribute and result.limit == limit }
 
   claim if succeeds {
     result.is_from(measurements, room) and result.has_sound_lives()
@@ -203,9 +259,7 @@ pub fn assess(
   claim if succeeds { has_no_slips(measurements, attribute, room) }
 
   // When both shapes fit, the shorter life is taken.
-  claim if succeeds {
-    outlasts(measurements, attribute, limit, room, result.worst().cautious)
-  }
+  claim if succeeds { outlast(result.models, limit, result.worst().cautious) }
 
   temperatures = storage_temperatures(measurements, attribute)
   if temperatures.size < min_temperatures {
@@ -219,8 +273,22 @@ pub fn assess(
   slipped = slips.find(measurements, attribute, room)
   if not slipped.is_empty() { fail Refusal { attribute, reason: :slipped(slipped) } }
 
-  // Shapes that can't be told apart in the trial may still part ways far beyond it.
   models = shape.plausible_models(measurements, attribute, room)
+  if not takes_own_shapes(models) { return assess_safest(models, limit) }
+
+  // The other batches may have ruled out the very shape that the worst one follows.
+  alone = shape.models_by_batch(measurements, attribute, room).map(own => assess_safest(own, limit))
+  Assessment {
+    attribute,
+    limit,
+    models: alone.flat_map(own => own.models),
+    finding: models[0].comparison.finding,
+    lives: alone.map(own => own.worst()),
+  }
+}
+
+// Shapes that can't be told apart in the trial may still part ways far beyond it.
+fn assess_safest(models: [Model], limit: Limit) -> Assessment {
   candidates = models.map(model => assess_model(model, limit, models))
   candidates.min_by(candidate => candidate.worst().cautious) else panic("some shape is plausible")
 }
@@ -232,7 +300,12 @@ fn assess_model(model: Model, limit: Limit, models: [Model]) -> Assessment {
   }
 
   claim if succeeds {
-    identical(result.scale, model.scale) and identical(result.finding, model.comparison.finding)
+    result.attribute == model.scale.attribute
+      and identical(result.finding, model.comparison.finding)
+  }
+
+  claim if succeeds {
+    every life in result.lives { identical(life.scale, model.scale) }
   }
 
   claim if succeeds { result.limit == limit and result.has_sound_lives() }
@@ -250,10 +323,16 @@ fn assess_model(model: Model, limit: Limit, models: [Model]) -> Assessment {
       fail Refusal { attribute, batch: group.batch, reason: :refuted_at(stored) }
     }
 
-    Life { group, likeliest: group.fit.likeliest_days(stale), cautious }
+    Life {
+      scale: model.scale,
+      is_shape_clear: models.size == 1,
+      group,
+      likeliest: group.fit.likeliest_days(stale),
+      cautious,
+    }
   })
 
-  Assessment { scale: model.scale, limit, models, finding: model.comparison.finding, lives }
+  Assessment { attribute, limit, models, finding: model.comparison.finding, lives }
 }
 
 // Returns why a fit can't be extrapolated, if it can't.

@@ -229,10 +229,34 @@ test "whatever heat does, no date is well past the life of boxes in the room or 
 
 test "when both shapes fit, the one that reaches the limit sooner is used" {
   slight = Recipe { start: 100.0, rate: 0.005, noise: 1.0 }
-  rising = assessed(batch("A", slight), 150.0)
-  expect rising.scale.shape == :exponential and not rising.is_shape_clear()
-  falling = assess(Recipe { ..slight, rate: -0.005 }.readings(:vitamin), :vitamin, 50.0, 25)
-  expect falling.scale.shape == :straight and not falling.is_shape_clear()
+  rising = assessed(batch("A", slight), 150.0).worst()
+  expect rising.scale.shape == :exponential and not rising.is_shape_clear
+  falling = assess(Recipe { ..slight, rate: -0.005 }.readings(:vitamin), :vitamin, 50.0, 25).worst()
+  expect falling.scale.shape == :straight and not falling.is_shape_clear
+}
+
+test "each batch that isn't pooled has the life, in the shapes, that it would get alone" {
+  straight = batch("A", Recipe { noise: 0.01 })
+  growing =
+    Recipe { rate: 0.0002, start: 0.0, noise: 0.002 }.readings(:rancidity, :exponential, "B")
+  unclear = batch("C", Recipe { start: 3.8, rate: 0.0001, noise: 0.05 })
+  blank = batch("D", Recipe { start: 0.0, rate: 0.0 })
+  batches = [straight, growing, unclear, blank]
+  found = assessed(batches.flat_map(rows => rows))
+  expect found.finding is :different(_)
+  expect found.lives.map(life => (life.group, life.cautious))
+    == batches.flat_map(rows => assessed(rows).lives).map(life => (life.group, life.cautious))
+  expect found.lives.map(life => (life.scale.shape, life.is_shape_clear))
+    == [(:straight, true), (:exponential, true), (:exponential, false), (:straight, true)]
+}
+
+test "a batch with its own shapes is still refused in the file's order" {
+  // Only the second has a straight fit.
+  thin = Recipe { noise: 0.01, temperatures: [35, 55] }
+  readings = Recipe { ..thin, rate: 0.0005, start: 0.0 }.readings(:rancidity, :exponential, "A")
+    + batch("B", thin)
+    + batch("C", Recipe { noise: 0.01, rate: 0.02 })
+  expect assessed(readings) fails Refusal { batch: some("A"), reason: :too_few_temperatures(2), .. }
 }
 
 test "an exponential loss reaches half its start after its half-life" {

@@ -74,6 +74,17 @@ fn outlier_p_values(pooled: Fit, batch_fits: [Fit], apart: Scatter) -> List<F64>
   })
 }
 
+// Fits one batch, with nothing to compare it with.
+pub fn alone(batch: Batch, room: Celsius) -> Comparison {
+  own = arrhenius.fit(batch.samples, room)
+  Comparison {
+    finding: :untested,
+    groups: [Group { batch: batch.name, fit: own }],
+    batch_fits: [own],
+    scatter: own.scatter,
+  }
+}
+
 // Tests one start, rate and energy for all batches against a set for each.
 pub fn compare(batches: [Batch], room: Celsius) -> Comparison {
   claim every group in result.groups { group.fit.room == room }

@@ -22,7 +22,7 @@ spec fn headline(life: ShelfLife, room: Celsius) -> Text {
   }
 
   "Shelf life at {degrees(room)}: {life.days} day{plural}\n"
-    + "Limited by: {life.limiting.scale.attribute.name}{batch}\n"
+    + "Limited by: {life.limiting.attribute.name}{batch}\n"
 }
 
 fn gap_lines(gaps: [Gap]) -> Text {
@@ -46,7 +46,7 @@ pub fn describe(life: ShelfLife, room: Celsius, ignored: Ignored? = none) -> Tex
 
   """
     Shelf life at {degrees(room)}: {with_unit(life.days, "day")}
-    Limited by: {subject(life.limiting.scale.attribute, life.limiting.worst().group.batch)}
+    Limited by: {subject(life.limiting.attribute, life.limiting.worst().group.batch)}
     {gap_lines(life.gaps)}{ignored_line(ignored)}
     Days to each limit, with 95% confidence
     {room_tables(life.assessments, room)}
@@ -130,13 +130,14 @@ fn room_tables(assessments: [Assessment], room: Celsius) -> Text {
 fn attribute_table(assessments: [Assessment]) -> Text {
   var rows: List<List<Text>> = [["attribute", "limit", "days", "change", "batches"]]
   for found in assessments {
-    bound = if found.scale.attribute.rises_with_age { "at most" } else { "at least" }
-    doubt = if found.is_shape_clear() { "" } else { " (both fit; this is safer)" }
+    bound = if found.attribute.rises_with_age { "at most" } else { "at least" }
+    worst = found.worst()
+    doubt = if worst.is_shape_clear { "" } else { " (both fit; this is safer)" }
     rows.push([
-      found.scale.attribute.name,
+      found.attribute.name,
       "{bound} {found.limit}",
-      day_count(found.worst().cautious),
-      "{found.scale.shape.name}{doubt}",
+      day_count(worst.cautious),
+      "{worst.scale.shape.name}{doubt}",
       batch_finding(found),
     ])
   }
@@ -163,10 +164,10 @@ fn fit_table(assessments: [Assessment], room: Celsius) -> Text {
     for life in found.lives {
       fit = life.group.fit
       rows.push([
-        found.scale.attribute.name,
+        found.attribute.name,
         life.group.batch else "(all)",
-        three_figures(found.scale.value(fit.line.at(0.0))),
-        rate(fit.rate_at(room), found.scale),
+        three_figures(life.scale.value(fit.line.at(0.0))),
+        rate(fit.rate_at(room), life.scale),
         fit.energy.to_fixed(1),
         day_count(life.likeliest),
         day_count(life.cautious),
@@ -184,11 +185,11 @@ fn rate_table(assessments: [Assessment]) -> Text {
       fit = life.group.fit
       for temperature in arrhenius.storage_temperatures(fit.samples) {
         rows.push([
-          found.scale.attribute.name,
+          found.attribute.name,
           life.group.batch else "(all)",
           degrees(temperature),
-          rate(fit.measured_rate_at(temperature), found.scale),
-          rate(fit.rate_at(temperature), found.scale),
+          rate(fit.measured_rate_at(temperature), life.scale),
+          rate(fit.rate_at(temperature), life.scale),
         ])
       }
     }

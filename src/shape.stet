@@ -85,14 +85,16 @@ pub spec fn are_pooled(groups: [Group], rows: [Measurement], scale: Scale) -> Bo
   groups is [all] and all.batch is none and is_permutation(all.fit.samples, samples_of(rows, scale))
 }
 
+// The group is one batch, and has just that batch's readings of the attribute.
+pub spec fn holds_its_own(group: Group, rows: [Measurement], scale: Scale) -> Bool {
+  group.batch is some(name)
+    and group.fit.samples.size > 0
+    and identical(group.fit.samples, batch_samples(rows, name, scale))
+}
+
 // There's one group for each batch with readings of the attribute, and it has just those.
 pub spec fn are_apart(groups: [Group], rows: [Measurement], scale: Scale) -> Bool {
-  hold_their_own = every group in groups {
-    group.batch is some(name)
-      and group.fit.samples.size > 0
-      and identical(group.fit.samples, batch_samples(rows, name, scale))
-  }
-
+  hold_their_own = every group in groups { holds_its_own(group, rows, scale) }
   hold_their_own and groups.all_distinct(group => group.batch) and every row in rows {
     if row.attribute == scale.attribute {
       any group in groups { group.batch == row.batch }
@@ -176,8 +178,41 @@ pub fn plausible_models(
 
   straight = fit_model(measurements, Scale { attribute, shape: :straight }, room)
   logarithmic = exponential_scale(measurements, attribute) else return [straight]
-  exponential = fit_model(measurements, logarithmic, room)
+  left_open(straight, fit_model(measurements, logarithmic, room))
+}
 
+// Returns, for each batch with readings of the attribute, a model of that batch alone in each shape
+// that its own readings leave open.
+pub fn models_by_batch(
+  measurements: [Measurement],
+  attribute: Attribute,
+  room: Celsius,
+) -> List<List<Model>> {
+  // What a 0 counts as is the same in every batch.
+  logarithmic = exponential_scale(measurements, attribute)
+  batches = sort_into_batches(measurements, Scale { attribute, shape: :straight })
+  rows = measurements.group_by(row => row.batch)
+  batches.map(batch => own_models(batch.name, rows[batch.name], attribute, logarithmic, room))
+}
+
+fn own_models(
+  name: Text,
+  rows: [Measurement],
+  attribute: Attribute,
+  logarithmic: Scale?,
+  room: Celsius,
+) -> List<Model> {
+  straight = fit_alone(name, rows, Scale { attribute, shape: :straight }, room)
+  scale = logarithmic else return [straight]
+  if exponential_scale(rows, attribute) is none { return [straight] }
+  left_open(straight, fit_alone(name, rows, scale, room))
+}
+
+fn fit_alone(name: Text, rows: [Measurement], scale: Scale, room: Celsius) -> Model {
+  Model { scale, comparison: pooling.alone(Batch { name, samples: to_samples(rows, scale) }, room) }
+}
+
+fn left_open(take straight: Model, take exponential: Model) -> List<Model> {
   if straight.rules_out(exponential) { return [straight] }
   if exponential.rules_out(straight) { return [exponential] }
   [straight, exponential]

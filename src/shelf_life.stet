@@ -24,7 +24,7 @@ pub data ShelfLife {
 pub type NoDate = refused(List<Refusal>) | no_limit_reached
 
 spec fn ShelfLife.covers(self, attribute: Attribute, limit: Limit) -> Bool {
-  any found in @assessments { found.scale.attribute == attribute and found.limit == limit }
+  any found in @assessments { found.attribute == attribute and found.limit == limit }
 }
 
 // Returns none for a limit that's never reached.
@@ -84,7 +84,7 @@ pub fn estimate(
   // Nor does it in a shape that fits too, but isn't the one that's reported.
   claim if succeeds {
     every found in result.assessments {
-      assessment.outlasts(measurements, found.scale.attribute, found.limit, room, F64(result.days))
+      assessment.outlast(found.models, found.limit, F64(result.days))
     }
   }
 
@@ -100,18 +100,12 @@ pub fn estimate(
   var assessments = List<Assessment>(), refusals = List<Refusal>()
   for at, attribute in Attribute.all {
     invariant every found in assessments {
-      assessment.outlasts(
-        measurements,
-        found.scale.attribute,
-        found.limit,
-        room,
-        found.worst().cautious,
-      )
+      assessment.outlast(found.models, found.limit, found.worst().cautious)
     }
 
     invariant if refusals.is_empty() {
       assessments.size == at and every done in 0..at {
-        assessments[done].scale.attribute == Attribute.all[done]
+        assessments[done].attribute == Attribute.all[done]
           and assessments[done].limit == limits.on(Attribute.all[done])
           and assessment.has_three_temperatures(measurements, Attribute.all[done])
           and assessment.has_no_slips(measurements, Attribute.all[done], room)

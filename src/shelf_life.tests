@@ -11,7 +11,7 @@ fn lasting(crunch: F64, rancidity: F64, vitamin: F64) -> List<Measurement> {
 
 fn outcome(measurements: [Measurement], room: Celsius = 25) -> (Int, Attribute) {
   life = estimate(measurements, tight, room)
-  (life.days, life.limiting.scale.attribute)
+  (life.days, life.limiting.attribute)
 }
 
 expect whole_days(0.999) == 0
@@ -43,7 +43,7 @@ test "an exact tie names the first of crunch, rancidity and vitamin" {
 
   measurements = lasting(300.0, 200.0, 100.0)
   life = estimate(each(measurements, measurements.reversed()), limits, 25)
-  expect life.days == 0 and life.limiting.scale.attribute == first
+  expect life.days == 0 and life.limiting.attribute == first
 }
 
 test "a warmer room shortens the life by the Arrhenius factor" {

@@ -15,7 +15,7 @@ pub data ShippedLife {
   journey: Journey,
   days: Int,
   limiting: Bound,
-  bounds: List<Bound>,  // by attribute, then shape, then batch, which is how ties go
+  bounds: List<Bound>,  // by attribute, and then in its models' order, which is how ties go
 }
 
 // Returns an attribute's cautious life, if the journey ended after `leg_count` legs.
@@ -38,7 +38,7 @@ spec fn Bound.is_of(self, group: Group, attribute: Attribute, stale: F64, legs: 
 spec fn Bound.is_from(self, found: Assessment, legs: [Leg]) -> Bool {
   any model in found.models {
     any group in model.comparison.groups {
-      @is_of(group, found.scale.attribute, model.scale.staleness(found.limit), legs)
+      @is_of(group, found.attribute, model.scale.staleness(found.limit), legs)
     }
   }
 }
@@ -50,7 +50,7 @@ spec fn cover(bounds: [Bound], found: Assessment, legs: [Leg]) -> Bool {
       every count in 0..=legs.size {
         any bound in bounds {
           bound.leg_count == count
-            and bound.is_of(group, found.scale.attribute, model.scale.staleness(found.limit), legs)
+            and bound.is_of(group, found.attribute, model.scale.staleness(found.limit), legs)
         }
       }
     }
@@ -87,7 +87,7 @@ fn attribute_bounds(found: Assessment, legs: [Leg]) -> List<Bound> {
   claim every bound in result { bound.is_from(found, legs) }
 
   found.models.flat_map(model => model.comparison.groups.flat_map(group => {
-    group_bounds(group, found.scale.attribute, model.scale.staleness(found.limit), legs)
+    group_bounds(group, found.attribute, model.scale.staleness(found.limit), legs)
   }))
 }
 
@@ -103,7 +103,7 @@ fn objection(found: Assessment, legs: [Leg]) -> Refusal? {
 
       if too_warm is some(at) {
         return Refusal {
-          attribute: found.scale.attribute,
+          attribute: found.attribute,
           batch: group.batch,
           reason: :never_as_warm(at + 1),
         }

@@ -168,7 +168,8 @@ test "a batch may rely on another's hotter oven only if every open shape pools t
   expect pooled > 0 and apart_in_the_other_shape > 0
 }
 
-// A batch of either shape, whose rancidity rises from 2 to its limit in 200 to 500 days.
+// A batch of either shape, whose rancidity rises from 2 to its limit in 200 to 500 days. A few
+// have too few ovens to stand alone.
 fn any_batch(name: Str, edit rng: random.Rng) -> List<Measurement> {
   change = shape.Shape.all[rng.below(2)]
   (start, end) = if change is :straight { (2.0, 13.0) } else { (2.0.ln(), 13.0.ln()) }
@@ -177,7 +178,7 @@ fn any_batch(name: Str, edit rng: random.Rng) -> List<Measurement> {
     rate: (end - start) / (200.0 + 300.0 * rng.float()),
     noise: [0.002, 0.02, 0.1][rng.below(3)],
     seed: u64(rng.below(1_000_000)),
-    temperatures: [35, 40, 45],
+    temperatures: if rng.below(20) == 0 { [35, 45] } else { [35, 40, 45] },
     days: [0.0, 7.0, 14.0, 21.0, 28.0],
   }
 

@@ -19,14 +19,14 @@ pub proof fn a_journey_never_makes_a_date_later(
   found = in_room.limiting
   life = found.worst()
   bound = Bound {
-    attribute: found.scale.attribute,
+    attribute: found.attribute,
     batch: life.group.batch,
     leg_count: 0,
     cautious: life.cautious,
   }
 
   prove found.has_sound_lives() and found.has_open_shapes(measurements, room)
-  prove bound.is_of(life.group, found.scale.attribute, found.scale.staleness(found.limit), [])
+  prove bound.is_of(life.group, found.attribute, life.scale.staleness(found.limit), [])
   prove bound.is_from(found, [])
   bound_is_kept(bound, found, [], journey.legs, shipped.bounds)
   rounding_keeps_order(shipped.days, life.cautious, in_room.days)
@@ -57,15 +57,10 @@ proof fn bound_is_kept(
 
   prove every model in found.models {
     every group in model.comparison.groups {
-      if bound.is_of(group, found.scale.attribute, model.scale.staleness(found.limit), short) {
+      if bound.is_of(group, found.attribute, model.scale.staleness(found.limit), short) {
         0 <= bound.leg_count <= long.size and every kept in bounds {
           if kept.leg_count == bound.leg_count
-              and kept.is_of(
-                group,
-                found.scale.attribute,
-                model.scale.staleness(found.limit),
-                long,
-              ) {
+              and kept.is_of(group, found.attribute, model.scale.staleness(found.limit), long) {
             kept.cautious == bound.cautious
           }
         }
