@@ -636,3 +636,42 @@ test "good batches don't hide a worse one whose change has another shape" with s
       """
   })
 }
+
+// One reaction makes this cereal rancid in the room by day 150, and another takes over in the heat.
+// `listed` gives a box's temperature from its oven's setting and its day. Readings are high and low
+// by turns, by the share `error`.
+fn two_reactions(error: F64, listed: fn(F64, F64) -> F64) -> Text {
+  var input = "batch,temperature,day,attribute,value\n"
+  for setting in [25.0, 35.0, 45.0, 55.0] {
+    for day in (if setting == 25.0 { 0 } else { 30 })..=180 by 30 {
+      celsius = listed(setting, F64(day))
+      heat = 1.0 / 298.15 - 1.0 / (celsius + 273.15)
+      rate = 0.02 * (2400.0 * heat).exp() + 0.0005 * (20400.0 * heat).exp()
+      rancidity = (1.0 + F64(day) * rate) * if day % 60 == 0 { 1.0 + error } else { 1.0 - error }
+      box = "A,{celsius.to_fixed(2)},{day}"
+      input.add("{box},rancidity,{rancidity.to_fixed(2)}\n{box},crunch,9\n{box},vitamin,100\n")
+    }
+  }
+
+  input
+}
+
+fn unpredicted(subject: Str, problem: Str) -> CommandResult {
+  CommandResult {
+    exit_code: 1,
+    stderr: "No date: {subject} {problem}, so heat doesn't predict it "
+      + "(the batch isn't pooled with others).\n",
+  }
+}
+
+fn rancid_at(celsius: Str) -> CommandResult {
+  unpredicted("rancidity in batch A", "stales faster at {celsius} °C than the fit allows")
+}
+
+test "boxes that go rancid in the room withhold the date, with readings 5% off" with scenarios {
+  input = two_reactions(0.05, (setting, _) => setting)
+  expect input.contains("A,25.00,180,rancidity,4.92\n")
+  with_tool(() => {
+    expect run_command(usual_limits, input: input) == rancid_at("25")
+  })
+}
