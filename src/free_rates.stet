@@ -10,15 +10,25 @@ import ./line
 import ./significance { Scatter }
 import ./trial { Celsius }
 
+// The fewest samples, counting the fresh ones, by which one oven is judged alone.
+const min_samples_alone = 5
+
 // Every variance here is a multiple of one sample's.
 data Oven {
   temperature: Celsius,
+  samples: List<Sample>,
   rate: F64,
   variance: F64,  // the rate's, if the start were known
   tilt: F64,      // how far the rate falls if the start is 1 higher
 }
 
-pub type FreeRates { start: F64, start_variance: F64, ovens: List<Oven>, scatter: Scatter }
+pub type FreeRates {
+  fresh: List<Sample>,
+  start: F64,
+  start_variance: F64,
+  ovens: List<Oven>,
+  scatter: Scatter,
+}
 
 // Returns the slope of the best line through 0 on day 0.
 fn slope(samples: [Sample], height: fn(Sample) -> F64) -> F64 {
@@ -48,12 +58,13 @@ pub fn fit(samples: [Sample]) -> FreeRates? {
   for temperature, own in stored {
     rate = slope(own, s => s.staleness - start)
     variance = 1.0 / math.sum_of(own, s => s.day * s.day)
-    ovens.push(Oven { temperature, rate, variance, tilt: slope(own, _ => 1.0) })
+    ovens.push(Oven { temperature, samples: own, rate, variance, tilt: slope(own, _ => 1.0) })
     squares += math.sum_of(own, s => (s.staleness - start - rate * s.day).powi(2))
   }
 
   rounding = math.sum_of(samples, s => (s.staleness * line.resolution).powi(2))
   FreeRates {
+    fresh,
     start,
     start_variance: 1.0 / weight,
     ovens: ovens.sorted_by(oven => oven.temperature),
@@ -87,8 +98,20 @@ pub fn FreeRates.is_slowed_by_heat(self, level: F64) -> Bool {
   false
 }
 
+fn FreeRates.is_past_limit(self, oven: Oven, limit: F64, day: F64, level: F64) -> Bool {
+  variance = day * day * oven.variance + (1.0 - oven.tilt * day).powi(2) * @start_variance
+  @start + oven.rate * day - limit > @margin(level) * variance.sqrt()
+}
+
+// A hot oven's readings may scatter so widely that they hide what a cool one's plainly show.
+fn FreeRates.is_past_limit_alone(self, oven: Oven, limit: F64, day: F64, level: F64) -> Bool {
+  @fresh.size + oven.samples.size >= min_samples_alone
+    and fit(@fresh + oven.samples) is some(alone)
+    and alone.is_past_limit(alone.ovens[0], limit, day, level)
+}
+
 // Returns the warmest temperature, up to `warmest`, whose own rate clearly takes its boxes past
-// `limit` by `day`.
+// `limit` by `day`, whether it's judged with the other ovens or alone.
 pub fn FreeRates.past_limit_at(
   self,
   limit: F64,
@@ -97,10 +120,9 @@ pub fn FreeRates.past_limit_at(
   level: F64,
 ) -> Celsius? {
   cool = @ovens.filter(oven => oven.temperature <= warmest)
-  if cool.is_empty() { return none }
-  margin = @margin(level / F64(cool.size))
+  shared_level = level / F64(cool.size)
   cool.last_where(oven => {
-    variance = day * day * oven.variance + (1.0 - oven.tilt * day).powi(2) * @start_variance
-    @start + oven.rate * day - limit > margin * variance.sqrt()
+    @is_past_limit(oven, limit, day, shared_level)
+      or @is_past_limit_alone(oven, limit, day, shared_level)
   })?.temperature
 }

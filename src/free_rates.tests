@@ -43,3 +43,19 @@ test "boxes are past a limit from p = 0.001 for each oven that counts, by the sa
   expect free.past_limit_at(limit, 80.0, 45, 0.002) == found
   expect free.past_limit_at(limit, 80.0, 34.99, 0.001) is none
 }
+
+test "an oven is judged by its own scatter too, if it has five samples with the fresh ones" {
+  // These have 3 degrees of freedom and a variance of 0.08, and t is 12.924 at p = 0.001.
+  own = pair(25, 0.0, 1.0)
+    + pair(25, 40.0, 5.0)
+    + [Sample { temperature: 25, day: 40.0, staleness: 5.0 }]
+  wild = [-500.0, 500.0].map(staleness => Sample { temperature: 55, day: 40.0, staleness })
+  t = each(12.91, 12.94)
+  limit = 9.0 - t * (0.08 * (4.0 / 3.0 + 0.5)).sqrt()
+  found: Celsius? = if t > 12.924 { 25 } else { none }
+  expect fitted(own + wild).past_limit_at(limit, 80.0, 25, 0.001) == found
+  expect fitted(own + wild).past_limit_at(limit, 80.0, 55, 0.002) == found
+
+  // Four aren't enough, however far past the limit they are.
+  expect fitted(own[..4] + wild).past_limit_at(-100.0, 80.0, 25, 0.001) is none
+}
