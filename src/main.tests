@@ -675,3 +675,68 @@ test "boxes that go rancid in the room withhold the date, with readings 5% off" 
     expect run_command(usual_limits, input: input) == rancid_at("25")
   })
 }
+
+test "boxes that go rancid up to 5 °C above the room withhold the date" with scenarios {
+  (celsius, is_covered) = each((25.1, true), (30.0, true), (30.01, false))
+  input = two_reactions(0.0, (setting, _) => if setting == 25.0 { celsius } else { setting })
+  with_tool(() => {
+    outcome = run_command(usual_limits, input: input)
+    expect if is_covered { outcome == rancid_at("{celsius}") } else { outcome.exit_code == 0 }
+  })
+}
+
+test "boxes a little above the room may pass the limit before the date, as the fit says"
+    with scenarios {
+  // Each was measured every 50 days. At 30 °C, rancidity is past its limit on day 200.
+  series = [
+    ("crunch", 30, [8.83, 8.53, 8.38, 8.12]),
+    ("crunch", 35, [8.71, 8.5, 8.16, 7.87]),
+    ("crunch", 40, [8.66, 8.32, 7.92, 7.57]),
+    ("rancidity", 30, [1.68, 2.55, 3.42, 4.29]),
+    ("rancidity", 35, [2.21, 3.64, 5.07, 6.49]),
+    ("rancidity", 40, [3.07, 5.32, 7.61, 9.9]),
+    ("vitamin", 30, [97.46, 95.49, 92.78, 91.29]),
+    ("vitamin", 35, [96.12, 93.5, 91.59, 87.65]),
+    ("vitamin", 40, [96.19, 92.06, 88.05, 84.69]),
+  ]
+
+  var input = "batch,temperature,day,attribute,value\n"
+  input.add("A,25,0,crunch,9.0\nA,25,0,rancidity,0.8\nA,25,0,vitamin,100.3\n")
+  for (attribute, oven, values) in series {
+    for at, value in values { input.add("A,{oven},{50 * (at + 1)},{attribute},{value}\n") }
+  }
+
+  report = """
+    Shelf life at 25 °C: 300 days
+    Limited by: rancidity in batch A
+
+    Days to each limit, with 95% confidence
+    attribute  limit        days  change                              batches
+    crunch     at least 6    812  straight (both fit; this is safer)  only one
+    rancidity  at most 4     300  straight                            only one
+    vitamin    at least 75   667  straight (both fit; this is safer)  only one
+
+    Fits at 25 °C
+    attribute  batch  start   per day  Ea kJ/mol  likeliest days  cautious days
+    crunch     A       9.02  -0.00346       38.3             873            812
+    rancidity  A      0.794   +0.0106       75.2             301            300
+    vitamin    A       99.8   -0.0333       43.1             743            667
+
+    Rates per day in storage
+    attribute  batch  stored at  measured  Arrhenius
+    crunch     A          30 °C  -0.00447   -0.00446
+    crunch     A          35 °C  -0.00569   -0.00571
+    crunch     A          40 °C  -0.00725   -0.00724
+    rancidity  A          30 °C   +0.0175    +0.0175
+    rancidity  A          35 °C   +0.0285    +0.0285
+    rancidity  A          40 °C   +0.0455    +0.0455
+    vitamin    A          30 °C   -0.0438    -0.0444
+    vitamin    A          35 °C   -0.0595    -0.0586
+    vitamin    A          40 °C   -0.0763    -0.0766
+
+    """
+
+  with_tool(() => {
+    expect run_command(usual_limits, input: input) == CommandResult { stdout: report }
+  })
+}
