@@ -5,6 +5,8 @@
 
 import random
 import ./arrhenius { Fit, Sample }
+import ./journey { Leg }
+import ./ovens { Recipe }
 import ./significance { Scatter }
 import ./trial { Amount, Celsius }
 
@@ -57,10 +59,12 @@ fn squares(oven: Oven, rate: F64, start: F64, fresh: [Sample], others: [Oven]) -
 fn contradicted_at(found: Fit) -> Celsius? {
   fresh = found.samples.filter(s => s.day == 0.0)
   ovens = ovens_of(found.samples)
-  covered = ovens.filter(oven => oven.temperature <= found.room)
+  covered = ovens.filter(oven => oven.temperature - found.room <= 5)
   level = 0.001 / F64(covered.size)
   covered.last_where(oven => {
-    day = min(found.cautious_days(limit), 36_525.0)
+    // A box that's kept warmer than the room is on a journey that doesn't end.
+    stay = [Leg { days: 3650, temperature: oven.temperature }; 11]
+    day = min(found.cautious_days(limit, stay), 36_525.0)
     others = ovens.filter(other => other.temperature != oven.temperature)
     fails_alone = fresh.size + oven.boxes.size >= 5 and p_past_limit(oven, day, fresh, []) < level
     day > 0.0 and (fails_alone or p_past_limit(oven, day, fresh, others) < level)
@@ -74,8 +78,8 @@ fn any_trial(edit rng: random.Rng) -> List<Sample> {
   hot_energy = one_of(edit rng, [20.0, 100.0, 170.0])
   (noise, share) = one_of(edit rng, [(0.02, 0.0), (0.3, 0.0), (0.0, 0.01), (0.0, 0.05), (0.0, 0.1)])
   var boxes: List<(Celsius, Amount)> = List.filled(rng.below(3), (25, 0.0))
-  cool: [Celsius] = [5, 20, 25]
-  for oven in cool.filter(_ => rng.below(2) == 0) + [35, 45, 55] {
+  cool: [Celsius] = [5, 20, 25, 27, 30, 32.01]
+  for oven in cool.filter(_ => rng.below(3) == 0) + [35, 45, 55] {
     for month in 1..=2 + rng.below(5) { boxes.push((oven, 30.0 * F64(month))) }
   }
 
@@ -87,7 +91,7 @@ fn any_trial(edit rng: random.Rng) -> List<Sample> {
   })
 }
 
-test "a fit is refuted just when boxes in the room or cooler clearly contradict it" {
+test "a fit is refuted just when boxes up to 5 °C above the room, or cooler, clearly contradict it" {
   set_time_limit(120s)
   var rng = random.new(1), refuted = 0
   for _ in 0..1000 {
@@ -98,4 +102,18 @@ test "a fit is refuted just when boxes in the room or cooler clearly contradict 
   }
 
   expect 50 < refuted < 500
+}
+
+test "readings that follow the fit are seldom refuted, wherever the ovens are" {
+  set_time_limit(120s)
+  temperatures: List<Celsius> = [each(20, 25, 25.1, 27.5, 30), 40, 50]
+  (noise, most) = each((0.0, 0), (0.001, 1), (0.2, 1))
+  var refuted = 0
+  for seed in 0..200 {
+    recipe = Recipe { temperatures, noise, energy: 20.0 + 0.7 * F64(seed), seed: u64(seed) }
+    found = arrhenius.fit(recipe.samples(), 25)
+    if found.refuted_at(limit, found.cautious_days(limit)) is not none { refuted += 1 }
+  }
+
+  expect refuted <= most
 }
