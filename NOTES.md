@@ -17,6 +17,7 @@
 11. What an ignored reading measured never changes the date.
 12. With `--max-oven`, a date always says how many readings were ignored.
 13. When batches aren't pooled in any open shape, each one's own shapes bound the date.
+14. I get no date if boxes kept up to 5 °C above the room, or cooler, clearly contradict it, by the rules in README.md.
 
 ## Other rules
 - Batches are pooled unless they differ by either of two tests: all of them together at p < 0.25, or any one against a fit of the others at p < 0.001.
@@ -29,7 +30,8 @@
 - The limits have to be given on each run. The room is 25 °C unless it's given too.
 - Heat is assumed not to slow staling: activation energies are sought from 0 to 300 kJ/mol. So an attribute that doesn't change in the ovens gets no credit for their heat.
 - An attribute that clearly (p < 0.001) stales more slowly when it's warmer gets no date. That may show over all of the ovens, or between any two, with the 0.001 shared among the pairs.
-- There's no date if boxes stored at the room's temperature, or cooler, at their own measured rate, clearly (p < 0.001) pass an attribute's limit before its cautious life is up. That goes for any attribute, even one that wouldn't limit the date. Each such oven is judged with the others, and alone, and each time the 0.001 is shared among all such ovens.
+- There's no date if boxes stored up to 5 °C above the room, or cooler, at their own measured rate, clearly (p < 0.001) pass an attribute's limit before its cautious life is up. That goes for any attribute, even one that wouldn't limit the date. Each such oven is judged with the others, and alone, and each time the 0.001 is shared among all such ovens.
+- If several fits are contradicted, the refusal names the first of them, and that fit's warmest oven that fails.
 - Each attribute gives the first refusal that applies: too few temperatures in all, no batch at three, slipped readings, and then the others.
 - In the search for slips, two distances from a fit are tied if they agree to one part in a million. A reading's line is the one on which its row starts, counting the header and blank lines.
 - A fit needs four measurements, since three leave no scatter to judge it by.

@@ -12,7 +12,7 @@ import ./journey { Leg }
 import ./line { Line, Point }
 import ./search
 import ./significance { Scatter }
-import ./trial { Amount, Celsius }
+import ./trial { Amount, Celsius, Degrees }
 
 const gas_constant = 0.008314462618  // kJ/(mol K)
 
@@ -25,6 +25,9 @@ const risk = 0.05
 
 // This is strict, so that the noise in a stable attribute seldom costs a trial its date.
 const refusal_level = 0.001
+
+// Boxes that were kept up to this much warmer than the room can still refute a fit.
+const near_room: Degrees = 5
 
 // A measurement on a scale where aging is a straight rise.
 pub data Sample { temperature: Celsius, day: Amount, staleness: F64 }
@@ -218,12 +221,18 @@ pub fn Fit.is_slowed_by_heat(self) -> Bool {
   inverted.slope > 0.0 and @scatter.squares > significance.tolerated_squares(scatter, refusal_level)
 }
 
-// Returns a storage temperature, no warmer than the room, whose boxes clearly reach `limit` in less
-// than `days`. The fit can miss that, since the hottest oven weighs most in it.
+// Returns the warmest oven, near the room's temperature or below it, whose boxes clearly reach
+// `limit` too soon for a cautious life of `days` in the room. The fit can miss that, since the
+// hottest oven weighs most in it.
 pub fn Fit.refuted_at(self, limit: F64, days: F64) -> Celsius? {
-  claim if result is some(stored) { stored <= @room }
+  require @scatter.freedom > 0
+  claim if result is some(stored) { stored - @room <= 5 }
 
   if days == 0.0 { return none }
   free = try free_rates.fit(@samples)
-  free.past_limit_at(limit, min(days, line.horizon), @room, refusal_level)
+  free.past_limit_at(limit, stored => {
+    // Warmer boxes do stale sooner, so they're held to the life at their own temperature.
+    life = if stored <= @room { days } else { fit(@samples, stored).cautious_days(limit) }
+    min(life, line.horizon)
+  }, @room + near_room, refusal_level)
 }

@@ -167,7 +167,7 @@ pub spec fn is_sound(fit: arrhenius.Fit) -> Bool {
 }
 
 // Says that `days` is a sound fit's cautious bound on the days to `limit`, and that it passed the
-// check against the boxes that were kept in the room or cooler.
+// check against the boxes that were kept near the room's temperature, or cooler.
 pub spec fn is_bound(days: F64, fit: arrhenius.Fit, scale: Scale, limit: Limit) -> Bool {
   opaque
   is_sound(fit)

@@ -8,7 +8,7 @@ import math
 import ./arrhenius { Sample }
 import ./line
 import ./significance { Scatter }
-import ./trial { Celsius }
+import ./trial { Celsius, Degrees }
 
 // The fewest samples, counting the fresh ones, by which one oven is judged alone.
 const min_samples_alone = 5
@@ -111,17 +111,18 @@ fn FreeRates.is_past_limit_alone(self, oven: Oven, limit: F64, day: F64, level: 
 }
 
 // Returns the warmest temperature, up to `warmest`, whose own rate clearly takes its boxes past
-// `limit` by `day`, whether it's judged with the other ovens or alone.
+// `limit` within their life, whether it's judged with the other ovens or alone.
 pub fn FreeRates.past_limit_at(
   self,
   limit: F64,
-  day: F64,
-  warmest: Celsius,
+  life_at: fn(Celsius) -> F64,
+  warmest: Degrees,
   level: F64,
 ) -> Celsius? {
   cool = @ovens.filter(oven => oven.temperature <= warmest)
   shared_level = level / F64(cool.size)
   cool.last_where(oven => {
+    day = life_at(oven.temperature)
     @is_past_limit(oven, limit, day, shared_level)
       or @is_past_limit_alone(oven, limit, day, shared_level)
   })?.temperature

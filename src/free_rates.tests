@@ -39,9 +39,9 @@ test "boxes are past a limit from p = 0.001 for each oven that counts, by the sa
   // The value on day 80 is twice that on day 40, less the start.
   limit = 9.0 - t * (0.1 * (4.0 * 0.5 + 0.25)).sqrt()
   found: Celsius? = if t > 5.959 { 35 } else { none }
-  expect free.past_limit_at(limit, 80.0, 35, 0.001) == found
-  expect free.past_limit_at(limit, 80.0, 45, 0.002) == found
-  expect free.past_limit_at(limit, 80.0, 34.99, 0.001) is none
+  expect free.past_limit_at(limit, _ => 80.0, 35, 0.001) == found
+  expect free.past_limit_at(limit, _ => 80.0, 45, 0.002) == found
+  expect free.past_limit_at(limit, _ => 80.0, 34.99, 0.001) is none
 }
 
 test "an oven is judged by its own scatter too, if it has five samples with the fresh ones" {
@@ -53,9 +53,9 @@ test "an oven is judged by its own scatter too, if it has five samples with the 
   t = each(12.91, 12.94)
   limit = 9.0 - t * (0.08 * (4.0 / 3.0 + 0.5)).sqrt()
   found: Celsius? = if t > 12.924 { 25 } else { none }
-  expect fitted(own + wild).past_limit_at(limit, 80.0, 25, 0.001) == found
-  expect fitted(own + wild).past_limit_at(limit, 80.0, 55, 0.002) == found
+  expect fitted(own + wild).past_limit_at(limit, _ => 80.0, 25, 0.001) == found
+  expect fitted(own + wild).past_limit_at(limit, _ => 80.0, 55, 0.002) == found
 
   // Four aren't enough, however far past the limit they are.
-  expect fitted(own[..4] + wild).past_limit_at(-100.0, 80.0, 25, 0.001) is none
+  expect fitted(own[..4] + wild).past_limit_at(-100.0, _ => 80.0, 25, 0.001) is none
 }
