@@ -638,17 +638,16 @@ test "good batches don't hide a worse one whose change has another shape" with s
 }
 
 // One reaction makes this cereal rancid in the room by day 150, and another takes over in the heat.
-// `listed` gives a box's temperature from its oven's setting and its day. Readings are high and low
-// by turns, by the share `error`.
-fn two_reactions(error: F64, listed: fn(F64, F64) -> F64) -> Text {
+// Readings are high and low by turns, by the share `error`. A box is listed under its oven's
+// temperature, less `drift` for each of its days.
+fn two_reactions(coolest: F64 = 25.0, error: F64 = 0.0, drift: F64 = 0.0) -> Text {
   var input = "batch,temperature,day,attribute,value\n"
-  for setting in [25.0, 35.0, 45.0, 55.0] {
-    for day in (if setting == 25.0 { 0 } else { 30 })..=180 by 30 {
-      celsius = listed(setting, F64(day))
+  for celsius in [coolest, 35.0, 45.0, 55.0] {
+    for day in (if celsius == coolest { 0 } else { 30 })..=180 by 30 {
       heat = 1.0 / 298.15 - 1.0 / (celsius + 273.15)
       rate = 0.02 * (2400.0 * heat).exp() + 0.0005 * (20400.0 * heat).exp()
       rancidity = (1.0 + F64(day) * rate) * if day % 60 == 0 { 1.0 + error } else { 1.0 - error }
-      box = "A,{celsius.to_fixed(2)},{day}"
+      box = "A,{(celsius - drift * F64(day)).to_fixed(2)},{day}"
       input.add("{box},rancidity,{rancidity.to_fixed(2)}\n{box},crunch,9\n{box},vitamin,100\n")
     }
   }
@@ -669,7 +668,7 @@ fn rancid_at(celsius: Str) -> CommandResult {
 }
 
 test "boxes that go rancid in the room withhold the date, with readings 5% off" with scenarios {
-  input = two_reactions(0.05, (setting, _) => setting)
+  input = two_reactions(error: 0.05)
   expect input.contains("A,25.00,180,rancidity,4.92\n")
   with_tool(() => {
     expect run_command(usual_limits, input: input) == rancid_at("25")
@@ -678,7 +677,7 @@ test "boxes that go rancid in the room withhold the date, with readings 5% off" 
 
 test "boxes that go rancid up to 5 °C above the room withhold the date" with scenarios {
   (celsius, is_covered) = each((25.1, true), (30.0, true), (30.01, false))
-  input = two_reactions(0.0, (setting, _) => if setting == 25.0 { celsius } else { setting })
+  input = two_reactions(coolest: celsius)
   with_tool(() => {
     outcome = run_command(usual_limits, input: input)
     expect if is_covered { outcome == rancid_at("{celsius}") } else { outcome.exit_code == 0 }
@@ -738,5 +737,61 @@ test "boxes a little above the room may pass the limit before the date, as the f
 
   with_tool(() => {
     expect run_command(usual_limits, input: input) == CommandResult { stdout: report }
+  })
+}
+
+test "boxes that go rancid in the room withhold the date, each at its own temperature"
+    with scenarios {
+  input = two_reactions(drift: 1.0 / 3000.0)
+  with_tool(() => {
+    expect run_command(usual_limits, input: input) == rancid_at("24.99")
+  })
+}
+
+// A trial in which only crunch changes. Each box has a temperature, a day and a crunch.
+fn crunch_trial(boxes: [(F64, Int, Text)]) -> Text {
+  rows = boxes.map(((celsius, day, crunch)) => {
+    box = "A,{celsius.to_fixed(2)},{day}"
+    "{box},crunch,{crunch}\n{box},rancidity,1\n{box},vitamin,100\n"
+  })
+
+  "batch,temperature,day,attribute,value\n" + rows.join("")
+}
+
+test "crunch that heat slows gets no date, with each box at its own temperature" with scenarios {
+  var boxes: List<(F64, Int, Text)> = [(35.0, 0, "9.0")]
+  for (setting, loss) in [(35.0, 0.02), (45.0, 0.004), (55.0, 0.03)] {
+    for day in 30..=180 by 30 {
+      boxes.push((setting - F64(day) / 300.0, day, (9.0 - loss * F64(day)).to_fixed(2)))
+    }
+  }
+
+  with_tool(() => {
+    expect run_command(usual_limits, input: crunch_trial(boxes))
+      == unpredicted("crunch in batch A", "stales more slowly when it's warmer")
+  })
+}
+
+test "a sound trial keeps its date and its tables, with each box at its own temperature"
+    with scenarios {
+  // Crunch lasts 300 days.
+  var boxes: List<(F64, Int, Text)> = [(35.0, 0, "9.0"), (40.0, 0, "9.0")]
+  for setting in [35.0, 40.0, 45.0] {
+    for day in 21..=84 by 21 {
+      celsius = setting - F64(day) / 2100.0
+      age = F64(day) * (7200.0 * (1.0 / 298.15 - 1.0 / (celsius + 273.15))).exp()
+      boxes.push((celsius, day, (9.0 - age / 100.0).to_fixed(1)))
+    }
+  }
+
+  with_tool(() => {
+    input = crunch_trial(boxes)
+    expect headline(usual_limits, input)
+      == "Shelf life at 25 °C: 291 days; Limited by: crunch in batch A"
+    expect run_command(usual_limits, input: input).stdout.count("34.96 °C") == 3
+
+    // The limit on a leg is the warmest box, and not the ovens' setting.
+    expect run_command("{usual_limits} --journey 1@44.99", input: input).exit_code == 0
+    expect run_command("{usual_limits} --journey 1@45", input: input).exit_code == 1
   })
 }
