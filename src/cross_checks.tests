@@ -1,7 +1,7 @@
-// Compares the check against boxes in the room with a slow model of its rule in README.md.
+// Compares the cross-checks with a slow model of their rules in README.md.
 //
-// The code works out standard errors. The model forces an oven's line to reach the limit just as
-// the life is up, and asks whether that fits significantly worse.
+// For boxes in the room, the code works out standard errors. The model forces an oven's line to
+// reach the limit just as the life is up, and asks whether that fits significantly worse.
 
 import random
 import ./arrhenius { Fit, Sample }
@@ -15,10 +15,11 @@ const limit = 4.0
 data Oven { temperature: Celsius, boxes: List<Sample> }
 
 fn ovens_of(samples: [Sample]) -> List<Oven> {
-  stored = samples.filter(s => s.day > 0.0).group_by(s => s.temperature)
-  stored
-    .map((temperature, boxes) => Oven { temperature, boxes })
-    .sorted_by(oven => oven.temperature)
+  stored = samples.filter(s => s.day > 0.0)
+  coolest = stored.map(s => s.temperature).min() else return []
+  boxes = stored.filter(s => s.temperature - coolest <= 1)
+  temperature = boxes.map(s => s.temperature).max() else panic("the coolest box is among them")
+  [Oven { temperature, boxes }] + ovens_of(stored.filter(s => s.temperature > temperature))
 }
 
 fn Oven.rate_from(self, start: F64) -> F64 {
@@ -41,6 +42,7 @@ fn p_past_limit(oven: Oven, day: F64, fresh: [Sample], others: [Oven]) -> F64 {
 
   forced = vertex(tried => squares(oven, (limit - tried) / day, tried, fresh, others))
   freedom = fresh.size + oven.boxes.size + others.sum(other => other.boxes.size - 1) - 2
+  if freedom <= 0 { return 1.0 }
   significance.p_value(
     Scatter {
       squares: squares(oven, (limit - forced) / day, forced, fresh, others),
@@ -79,8 +81,11 @@ fn any_trial(edit rng: random.Rng) -> List<Sample> {
   (noise, share) = one_of(edit rng, [(0.02, 0.0), (0.3, 0.0), (0.0, 0.01), (0.0, 0.05), (0.0, 0.1)])
   var boxes: List<(Celsius, Amount)> = List.filled(rng.below(3), (25, 0.0))
   cool: [Celsius] = [5, 20, 25, 27, 30, 32.01]
+  offsets = one_of<List<Celsius>>(edit rng, [[0], [0, 0.01, 0.3], [-0.5, 0, 0.5, 0.51]])
   for oven in cool.filter(_ => rng.below(3) == 0) + [35, 45, 55] {
-    for month in 1..=2 + rng.below(5) { boxes.push((oven, 30.0 * F64(month))) }
+    for month in 1..=2 + rng.below(5) {
+      boxes.push((oven - one_of(edit rng, offsets), 30.0 * F64(month)))
+    }
   }
 
   boxes.map(((temperature, day)) => {
@@ -116,4 +121,30 @@ test "readings that follow the fit are seldom refuted, wherever the ovens are" {
   }
 
   expect refuted <= most
+}
+
+test "heat slows staling just as it would with each oven's boxes listed at its warmest" {
+  set_time_limit(120s)
+  var rng = random.new(1), slowed = 0
+  for _ in 0..500 {
+    recipe = Recipe {
+      energy: one_of(edit rng, [-40.0, -10.0, 0.0, 80.0]),
+      rate: 0.05,
+      noise: one_of(edit rng, [0.001, 0.05, 0.3]),
+      seed: u64(rng.below(1_000_000)),
+      temperatures: one_of<List<Celsius>>(edit rng, [[35, 45, 55], [35, 36, 37], [35, 35.2, 35.4]]),
+    }
+
+    offsets: [Celsius] = [0, 0.01, 0.5, 1, 1.01]
+    samples = recipe.samples()
+      .map(s => Sample { ..s, temperature: s.temperature - one_of(edit rng, offsets) })
+    at_warmest = samples.filter(s => s.day == 0.0)
+      + ovens_of(samples)
+        .flat_map(oven => oven.boxes.map(s => Sample { ..s, temperature: oven.temperature }))
+    expected = arrhenius.fit(at_warmest, 25).is_slowed_by_heat()
+    expect arrhenius.fit(samples, 25).is_slowed_by_heat() == expected
+    if expected { slowed += 1 }
+  }
+
+  expect 25 < slowed < 250
 }
