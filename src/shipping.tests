@@ -58,9 +58,16 @@ test "a limit that's never reached in the room can set the date" {
   expect life.days == 5 and life.limiting.attribute == :vitamin
 }
 
-// Returns the shortest cautious life in each open shape, from fits that are made afresh.
+// Returns the shortest cautious life in each open shape, from fits that are made afresh. Batches
+// that aren't pooled in the only open shape are each taken alone.
 fn lives_by_shape(rows: [Measurement], attribute: Attribute, limit: F64, legs: [Leg]) -> List<F64> {
-  shape.plausible_models(rows, attribute, 25).map(model => {
+  var models = shape.plausible_models(rows, attribute, 25)
+  if models.size == 1 and models[0].comparison.finding is not :alike(_) {
+    batches = rows.filter(row => row.attribute == attribute).group_by(row => row.batch).values()
+    models = batches.flat_map(own => shape.plausible_models(own, attribute, 25))
+  }
+
+  models.map(model => {
     stale = model.scale.staleness(limit)
     lives = model.comparison.groups.map(group => group.fit.cautious_days(stale, legs))
     lives.min() else panic("a model has a fit")
