@@ -29,7 +29,7 @@
 - All three attributes are needed, so a trial with no vitamin readings gets no date.
 - The limits have to be given on each run. The room is 25 °C unless it's given too.
 - Heat is assumed not to slow staling: activation energies are sought from 0 to 300 kJ/mol. So an attribute that doesn't change in the ovens gets no credit for their heat.
-- An attribute that clearly (p < 0.001) stales more slowly when it's warmer gets no date. That may show over all of the ovens, or between any two, with the 0.001 shared among the pairs.
+- An attribute that clearly (p < 0.001) stales more slowly when it's warmer gets no date. That may show over all of the ovens, or between any two, with the 0.001 shared among the pairs. Both ways take each box to be at its oven's temperature, so slowing within one oven isn't seen.
 - There's no date if boxes stored up to 5 °C above the room, or cooler, at their own measured rate, clearly (p < 0.001) pass an attribute's limit before its cautious life is up. That goes for any attribute, even one that wouldn't limit the date. Each such oven is judged with the others, and alone, and each time the 0.001 is shared among all such ovens.
 - If several fits are contradicted, the refusal names the first of them, and that fit's warmest oven that fails.
 - Each attribute gives the first refusal that applies: too few temperatures in all, no batch at three, slipped readings, and then the others.

@@ -29,6 +29,9 @@ const refusal_level = 0.001
 // Boxes that were kept up to this much warmer than the room can still refute a fit.
 const near_room: Degrees = 5
 
+// Boxes that share an oven may each be listed at a measured temperature, this far apart.
+const oven_width: Degrees = 1
+
 // A measurement on a scale where aging is a straight rise.
 pub data Sample { temperature: Celsius, day: Amount, staleness: F64 }
 
@@ -45,6 +48,20 @@ pub fn storage_temperatures(samples: [Sample]) -> List<Celsius> {
   Set.of(samples.filter(sample => sample.day > 0.0).map(sample => sample.temperature))
     .keys()
     .sorted()
+}
+
+// Returns the samples as the cross-checks see them, with each stored one at its oven's temperature.
+// An oven starts at the coolest temperature that's left, and is known by its warmest.
+fn by_oven(samples: [Sample]) -> List<Sample> {
+  temperatures = storage_temperatures(samples)
+  var ovens = Map<Celsius, Celsius>(), first = 0
+  while first < temperatures.size {
+    end = temperatures.partition_point(listed => listed <= temperatures[first] + oven_width)
+    for listed in temperatures[first..end] { ovens[listed] = temperatures[end - 1] }
+    first = end
+  }
+
+  samples.map(s => if s.day > 0.0 { Sample { ..s, temperature: ovens[s.temperature] } } else { s })
 }
 
 fn kelvins(temperature: Celsius) -> F64 { F64(temperature) + 273.15 }
@@ -210,15 +227,15 @@ fn Fit.soonest_days(self, energy: F64, limit: F64, tolerated: F64, legs: [Leg]) 
 pub fn Fit.is_slowed_by_heat(self) -> Bool {
   require @scatter.freedom > 0
 
-  if free_rates.fit(@samples) is some(free) and free.is_slowed_by_heat(refusal_level) {
-    return true
-  }
+  samples = by_oven(@samples)
+  if free_rates.fit(samples) is some(free) and free.is_slowed_by_heat(refusal_level) { return true }
 
   // A steady fall over all of the ovens may be clear, though no two of them are clearly apart.
-  energy = search.lowest(-max_energy, 0.0, tried => line_for(@samples, @room, tried).squares)
-  inverted = line_for(@samples, @room, energy)
-  scatter = Scatter { squares: inverted.squares, freedom: @scatter.freedom }
-  inverted.slope > 0.0 and @scatter.squares > significance.tolerated_squares(scatter, refusal_level)
+  unslowed = if samples == @samples { @scatter } else { fit(samples, @room).scatter }
+  energy = search.lowest(-max_energy, 0.0, tried => line_for(samples, @room, tried).squares)
+  inverted = line_for(samples, @room, energy)
+  scatter = Scatter { squares: inverted.squares, freedom: unslowed.freedom }
+  inverted.slope > 0.0 and unslowed.squares > significance.tolerated_squares(scatter, refusal_level)
 }
 
 // Returns the warmest oven, near the room's temperature or below it, whose boxes clearly reach
@@ -229,7 +246,7 @@ pub fn Fit.refuted_at(self, limit: F64, days: F64) -> Celsius? {
   claim if result is some(stored) { stored - @room <= 5 }
 
   if days == 0.0 { return none }
-  free = try free_rates.fit(@samples)
+  free = try free_rates.fit(by_oven(@samples))
   free.past_limit_at(limit, stored => {
     // Warmer boxes do stale sooner, so they're held to the life at their own temperature.
     life = if stored <= @room { days } else { fit(@samples, stored).cautious_days(limit) }

@@ -35,6 +35,13 @@ test "a temperature that was only measured on day 0 doesn't count" {
   expect storage_temperatures(samples) == [35, 45]
 }
 
+test "an oven spans 1 °C from its coolest box, and day 0 doesn't count" {
+  stored = Recipe { temperatures: [36.01, 35, 200, 36, 35.5, 37.01, 37.02, 199], days: [7.0] }
+  fresh = Recipe { temperatures: [34.5, 36.5], days: [0.0] }
+  expect by_oven(stored.samples() + fresh.samples()).map(s => s.temperature)
+    == [37.01, 36, 200, 36, 36, 37.01, 37.02, 200, 34.5, 36.5]
+}
+
 test "thin data pins down fewer parameters" {
   expect parameter_count(Recipe {}.samples()) == 3
   expect parameter_count(Recipe { temperatures: [35, 45] }.samples()) == 3

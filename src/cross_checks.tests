@@ -141,6 +141,9 @@ test "heat slows staling just as it would with each oven's boxes listed at its w
     at_warmest = samples.filter(s => s.day == 0.0)
       + ovens_of(samples)
         .flat_map(oven => oven.boxes.map(s => Sample { ..s, temperature: oven.temperature }))
+
+    // Two ovens whose warmest boxes are within 1 °C would become one if they were listed that way.
+    if ovens_of(at_warmest).size < ovens_of(samples).size { continue }
     expected = arrhenius.fit(at_warmest, 25).is_slowed_by_heat()
     expect arrhenius.fit(samples, 25).is_slowed_by_heat() == expected
     if expected { slowed += 1 }

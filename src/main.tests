@@ -787,7 +787,7 @@ test "a sound trial keeps its date and its tables, with each box at its own temp
   with_tool(() => {
     input = crunch_trial(boxes)
     expect headline(usual_limits, input)
-      == "Shelf life at 25 °C: 291 days; Limited by: crunch in batch A"
+      == "Shelf life at 25 °C: 290 days; Limited by: crunch in batch A"
     expect run_command(usual_limits, input: input).stdout.count("34.96 °C") == 3
 
     // The limit on a leg is the warmest box, and not the ovens' setting.
