@@ -795,3 +795,27 @@ test "a sound trial keeps its date and its tables, with each box at its own temp
     expect run_command("{usual_limits} --journey 1@45", input: input).exit_code == 1
   })
 }
+
+test "a second journey doesn't replace the first" with scenarios {
+  with_tool(() => {
+    expect run_command("trial.csv {usual_limits} --journey 30@38 --journey 7@30")
+      == rejected("--journey was given twice (see --help)")
+  })
+}
+
+test "any option with a value is refused by name if it's given twice" with scenarios {
+  options = "{usual_limits} --room 25 --journey 30@38 --max-oven 45"
+  with_tool(() => {
+    // This keeps an option that's added later from being left out.
+    help = run_command("--help").stdout
+    names = help.words().filter(word => word.starts_with("--") and word != "--help")
+    expect names.size >= 6 and names.all(name => options.contains(name))
+
+    for pair in options.words().list().chunks(2) {
+      for again in ["{pair[0]} {pair[1]}", "{pair[0]}={pair[1]}1"] {
+        expect run_command("{again} trial.csv {options}")
+          == rejected("{pair[0]} was given twice (see --help)")
+      }
+    }
+  })
+}
