@@ -18,6 +18,7 @@
 12. With `--max-oven`, a date always says how many readings were ignored.
 13. When batches aren't pooled in any open shape, each one's own shapes bound the date.
 14. I get no date if boxes kept up to 5 °C above the room, or cooler, clearly contradict it, by the rules in README.md.
+15. No option that I give is silently dropped.
 
 ## Other rules
 - Batches are pooled unless they differ by either of two tests: all of them together at p < 0.25, or any one against a fit of the others at p < 0.001.

@@ -111,7 +111,7 @@ fn main() -> u8 {
 
   claim never uses Stdout except [io.write_stdout, cli.read, cli.report]
 
-  options = cli.read<Options>("shelf-life") catch e { return cli.report(e) }
+  options = cli.read<Options>("shelf-life", reject_repeats: true) catch e { return cli.report(e) }
   measurements = read_trial(options.file) catch e {
     io.print_error("shelf-life: {e}")
     return bad_input_code
