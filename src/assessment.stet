@@ -116,27 +116,29 @@ pub spec fn are_open_shapes(
   room: Celsius,
 ) -> Bool {
   opaque
-  shape.plausible_models(measurements, attribute, room) returns _
-    and if shape.plausible_models(measurements, attribute, room) is [only]
-        and only.comparison.finding is not :alike(_) {
-          shape.models_by_batch(measurements, attribute, room) returns _
-            and identical(
-              models,
-              shape.models_by_batch(measurements, attribute, room).flat_map(own => own),
-            )
-        } else {
-          identical(models, shape.plausible_models(measurements, attribute, room))
-        }
+  if not (shape.plausible_models(measurements, attribute, room) returns _) { return false }
+  together = shape.plausible_models(measurements, attribute, room)
+  if together.size != 1 or together[0].comparison.finding is :alike(_) {
+    return identical(models, together)
+  }
+
+  shape.models_by_batch(measurements, attribute, room) returns _
+    and identical(
+      models,
+      shape.models_by_batch(measurements, attribute, room).flat_map(own => own.models),
+    )
 }
 
-// Says that each life is that of a fit in one of the models.
-pub spec fn Assessment.has_lives_of_its_models(self) -> Bool {
-  every life in @lives {
-    any model in @models {
-      identical(model.scale, life.scale)
-        and any group in model.comparison.groups { identical(group, life.group) }
-    }
+// Says that it's the life of a fit in one of the models.
+spec fn Life.is_among(self, models: [Model]) -> Bool {
+  any model in models {
+    identical(model.scale, @scale)
+      and any group in model.comparison.groups { identical(group, @group) }
   }
+}
+
+spec fn Assessment.has_lives_of_its_models(self) -> Bool {
+  every life in @lives { life.is_among(@models) }
 }
 
 pub spec fn Assessment.has_open_shapes(self, measurements: [Measurement], room: Celsius) -> Bool {
@@ -234,12 +236,6 @@ fn has_batch_at_three_temperatures(measurements: [Measurement], attribute: Attri
   false
 }
 
-// Returns whether each batch takes the shapes that its own readings leave open, given the models
-// that all of them leave open together.
-fn takes_own_shapes(models: [Model]) -> Bool {
-  models is [only] and only.comparison.finding is not :alike(_)
-}
-
 pub fn assess(
   measurements: [Measurement],
   attribute: Attribute,
@@ -274,40 +270,112 @@ pub fn assess(
   if not slipped.is_empty() { fail Refusal { attribute, reason: :slipped(slipped) } }
 
   models = shape.plausible_models(measurements, attribute, room)
-  if not takes_own_shapes(models) { return assess_safest(models, limit) }
+  if models is [only] and only.comparison.finding is not :alike(_) {
+    // The other batches may have ruled out the very shape that the worst one follows.
+    return assess_each_alone(measurements, attribute, limit, room, only.comparison.finding)
+  }
 
-  // The other batches may have ruled out the very shape that the worst one follows.
-  alone = shape.models_by_batch(measurements, attribute, room).map(own => assess_safest(own, limit))
-  Assessment {
+  assess_safest(models, limit)
+}
+
+// Gives each batch the life that it would get alone.
+fn assess_each_alone(
+  measurements: [Measurement],
+  attribute: Attribute,
+  limit: Limit,
+  room: Celsius,
+  finding: Finding,
+) -> Assessment {
+  proved require finding is not :alike(_)
+  claim if succeeds { result.attribute == attribute and result.limit == limit }
+  claim if succeeds { result.is_from(measurements, room) }
+  claim if succeeds {
+    result.has_sound_lives() and result.has_lives_of_its_models()
+  }
+
+  claim if succeeds {
+    shape.models_by_batch(measurements, attribute, room) returns _
+      and identical(
+        result.models,
+        shape.models_by_batch(measurements, attribute, room).flat_map(own => own.models),
+      )
+  }
+
+  claim if succeeds { outlast(result.models, limit, result.worst().cautious) }
+
+  batches = shape.models_by_batch(measurements, attribute, room)
+  lives = batches.map(own => shortest_life(own.models, limit))
+  prove every at, life in lives {
+    life.is_among(batches[at].models) and outlast(batches[at].models, limit, life.cautious)
+  }
+
+  prove every at, life in lives {
+    life.group.batch == batches[at].batch
+      and life.scale.attribute == attribute
+      and life.group.fit.room == room
+      and shape.keeps_values(life.scale, measurements)
+      and shape.holds_its_own(life.group, measurements, life.scale)
+  }
+
+  prove lives.all_distinct(life => life.group.batch)
+  prove every row in measurements {
+    if row.attribute == attribute {
+      any life in lives { life.group.batch == row.batch }
+    }
+  }
+
+  found = Assessment {
     attribute,
     limit,
-    models: alone.flat_map(own => own.models),
-    finding: models[0].comparison.finding,
-    lives: alone.map(own => own.worst()),
+    models: batches.flat_map(own => own.models),
+    finding,
+    lives,
   }
+
+  prove every at in 0..batches.size { found.worst().cautious <= found.lives[at].cautious }
+  prove every own in batches { outlast(own.models, limit, found.worst().cautious) }
+  found
+}
+
+fn shortest_life(models: [Model], limit: Limit) -> Life {
+  claim if succeeds { result.is_among(models) }
+  claim if succeeds {
+    is_bound(result.cautious, result.group.fit, result.scale, limit)
+  }
+
+  claim if succeeds { outlast(models, limit, result.cautious) }
+
+  found = assess_safest(models, limit)
+  found.worst()
 }
 
 // Shapes that can't be told apart in the trial may still part ways far beyond it.
 fn assess_safest(models: [Model], limit: Limit) -> Assessment {
+  claim if succeeds {
+    any model in models { result.is_of(model) }
+  }
+
+  claim if succeeds { result.limit == limit and result.has_sound_lives() }
+  claim if succeeds {
+    identical(result.models, models) and result.has_lives_of_its_models()
+  }
+
+  claim if succeeds { outlast(models, limit, result.worst().cautious) }
+
   candidates = models.map(model => assess_model(model, limit, models))
   candidates.min_by(candidate => candidate.worst().cautious) else panic("some shape is plausible")
 }
 
+// Says that the lives are those of the model's fits, with no batch left out.
+spec fn Assessment.is_of(self, model: Model) -> Bool {
+  @attribute == model.scale.attribute
+    and identical(@finding, model.comparison.finding)
+    and identical(@lives.map(life => life.group), model.comparison.groups)
+    and every life in @lives { identical(life.scale, model.scale) }
+}
+
 fn assess_model(model: Model, limit: Limit, models: [Model]) -> Assessment {
-  // No batch is left out.
-  claim if succeeds {
-    identical(result.lives.map(life => life.group), model.comparison.groups)
-  }
-
-  claim if succeeds {
-    result.attribute == model.scale.attribute
-      and identical(result.finding, model.comparison.finding)
-  }
-
-  claim if succeeds {
-    every life in result.lives { identical(life.scale, model.scale) }
-  }
-
+  claim if succeeds { result.is_of(model) }
   claim if succeeds { result.limit == limit and result.has_sound_lives() }
   claim if succeeds { identical(result.models, models) }
 

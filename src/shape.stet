@@ -181,18 +181,50 @@ pub fn plausible_models(
   left_open(straight, fit_model(measurements, logarithmic, room))
 }
 
-// Returns, for each batch with readings of the attribute, a model of that batch alone in each shape
-// that its own readings leave open.
+// One batch alone, with a model for each shape that its own readings leave open.
+pub data Alone { batch: Text, models: List<Model> }
+
+// Says that the model has one fit, for this room, of just that batch's readings of the attribute.
+pub spec fn Model.is_of_batch(
+  self,
+  name: Text,
+  rows: [Measurement],
+  attribute: Attribute,
+  room: Celsius,
+) -> Bool {
+  @scale.attribute == attribute
+    and keeps_values(@scale, rows)
+    and @comparison.groups is [own]
+    and own.batch == name
+    and own.fit.room == room
+    and holds_its_own(own, rows, @scale)
+}
+
+// Returns each batch that has readings of the attribute.
 pub fn models_by_batch(
   measurements: [Measurement],
   attribute: Attribute,
   room: Celsius,
-) -> List<List<Model>> {
+) -> List<Alone> {
+  claim result.all_distinct(own => own.batch)
+  claim every row in measurements {
+    if row.attribute == attribute {
+      any own in result { own.batch == row.batch }
+    }
+  }
+
+  claim every own in result {
+    every model in own.models { model.is_of_batch(own.batch, measurements, attribute, room) }
+  }
+
   // What a 0 counts as is the same in every batch.
   logarithmic = exponential_scale(measurements, attribute)
   batches = sort_into_batches(measurements, Scale { attribute, shape: :straight })
   rows = measurements.group_by(row => row.batch)
-  batches.map(batch => own_models(batch.name, rows[batch.name], attribute, logarithmic, room))
+  batches.map(batch => Alone {
+    batch: batch.name,
+    models: own_models(batch.name, rows[batch.name], attribute, logarithmic, room),
+  })
 }
 
 fn own_models(
@@ -202,6 +234,15 @@ fn own_models(
   logarithmic: Scale?,
   room: Celsius,
 ) -> List<Model> {
+  claim every model in result {
+    (identical(model.scale, Scale { attribute, shape: :straight })
+        or (logarithmic is some(scale) and identical(model.scale, scale)))
+      and model.comparison.groups is [own]
+      and own.batch == name
+      and own.fit.room == room
+      and identical(own.fit.samples, samples_of(rows, model.scale))
+  }
+
   straight = fit_alone(name, rows, Scale { attribute, shape: :straight }, room)
   scale = logarithmic else return [straight]
   if exponential_scale(rows, attribute) is none { return [straight] }

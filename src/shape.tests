@@ -54,7 +54,7 @@ test "a reading of zero counts as half of that attribute's least reading, in any
   [model] = plausible_models(readings, :rancidity, 25) else panic("the shape is clear")
   expect model.comparison.batch_fits[0].samples[0].staleness == 0.05.ln()
 
-  [[own], _] = models_by_batch(readings, :rancidity, 25) else panic("so is the first batch's")
+  [own] = models_by_batch(readings, :rancidity, 25)[0].models else panic("so is the first batch's")
   expect own.comparison.batch_fits == model.comparison.batch_fits[..1]
 }
 
