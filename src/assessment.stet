@@ -108,7 +108,7 @@ spec fn Assessment.has_a_life_for_each_batch(self, measurements: [Measurement]) 
 }
 
 // Says that the models are those of every shape that these rows leave open: for each batch alone,
-// if together they leave just one open, and aren't pooled in it.
+// if several together leave just one open, and aren't pooled in it.
 pub spec fn are_open_shapes(
   models: [Model],
   measurements: [Measurement],
@@ -118,7 +118,7 @@ pub spec fn are_open_shapes(
   opaque
   if not (shape.plausible_models(measurements, attribute, room) returns _) { return false }
   together = shape.plausible_models(measurements, attribute, room)
-  if together.size != 1 or together[0].comparison.finding is :alike(_) {
+  if together.size != 1 or together[0].comparison.groups.size <= 1 {
     return identical(models, together)
   }
 
@@ -270,7 +270,7 @@ pub fn assess(
   if not slipped.is_empty() { fail Refusal { attribute, reason: :slipped(slipped) } }
 
   models = shape.plausible_models(measurements, attribute, room)
-  if models is [only] and only.comparison.finding is not :alike(_) {
+  if models is [only] and only.comparison.groups.size > 1 {
     // The other batches may have ruled out the very shape that the worst one follows.
     return assess_each_alone(measurements, attribute, limit, room, only.comparison.finding)
   }
