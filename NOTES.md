@@ -1,7 +1,7 @@
 # Notes
 
 ## Open questions
-- Should a batch be named if `--max-oven` ignores every one of its rows? With those lines left blank, as the ticket puts it, the batch would vanish from the report, and the date would look good for it. Rule 8 forbids that, so for now it gets its three "Not covered" lines. The date and the rest of the report are the same either way.
+- Is the 0.001 for boxes near the room meant to be shared among all of the ovens that are checked? It always was, so it still is, and ovens up to 5 °C above the room now take a share too. So adding one at 30 °C makes the check on those at 25 °C a little less strict.
 
 ## Rules that must always hold
 1. For readings that follow the fit, the date is never later than the first limit that my cereal reaches, and I'm told which attribute that is. When batches are pooled, that goes for the average batch.
@@ -24,7 +24,7 @@
 - Batches are pooled unless they differ by either of two tests: all of them together at p < 0.25, or any one against a fit of the others at p < 0.001.
 - The date is a one-sided 95% bound on the average box. That and the 0.25 are from the ICH Q1E stability guideline.
 - Temperatures are taken as exact.
-- A fit that misses its readings still gets a date, unless it fails one of the two cross-checks below: staling that heat slows, and boxes in the room.
+- A fit that misses its readings still gets a date, unless it fails one of the cross-checks: staling that heat slows, and boxes near the room's temperature or cooler.
 - A 0 is a measured value, and doesn't mean "not detected".
 - Each row is a separate box.
 - All three attributes are needed, so a trial with no vitamin readings gets no date.

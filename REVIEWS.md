@@ -1,5 +1,7 @@
 # Reviews
 
+Bugs 1 to 5 below have since been fixed, and an option that's given twice is now refused. The owner kept the other points as they are, and README.md warns of each.
+
 ## 2027-01-07, of commit 093ec94
 Two bugs were found. Each gives far too late a date, with exit 0 and no warning. Every run below has the limits `--min-crunch 6 --max-rancidity 4 --min-vitamin 75`. All of the data is made up.
 

@@ -90,8 +90,8 @@ test "the date is seldom too late for a batch that's clearly the worst" {
   expect median(lives) > useful * true_life(bad)
 }
 
-// This is the first open question in NOTES.md. The counts are as measured, so that the shortfall
-// can't grow unnoticed.
+// README.md lists this as a known shortfall. The counts are as measured, so that it can't grow
+// unnoticed.
 test "a difference that's too small to find leaves the date cautious only for the average batch" {
   set_time_limit(120s)
   (batches, good, bad, late_for_worst) = each(
