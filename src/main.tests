@@ -1,5 +1,6 @@
 import random
 import server/scenarios { CommandResult, run_command }
+import ./testing/sheets { reading, series, shown, thermometer, to_csv }
 
 const example: Str = embed "../examples/oat-flakes.csv"
 const hot_example: Str = embed "../examples/oat-flakes-hot-oven.csv"
@@ -153,7 +154,7 @@ test "every slip is named, by attribute and then by line" with scenarios {
 
 test "a batch to each oven gives no date" with scenarios {
   // The batches last 469, 375 and 300 days. Each was measured on day 0, and then every 21 days.
-  series = [
+  measured = [
     ("A", 35, "crunch", [9.02, 8.83, 8.7, 8.58, 8.42]),
     ("A", 35, "rancidity", [0.8, 0.99, 1.19, 1.44, 1.83]),
     ("A", 35, "vitamin", [100.2, 98.73, 97.67, 96.93, 95.41]),
@@ -166,7 +167,7 @@ test "a batch to each oven gives no date" with scenarios {
   ]
 
   var input = "batch,temperature,day,attribute,value\n"
-  for (batch, oven, attribute, values) in series {
+  for (batch, oven, attribute, values) in measured {
     for at, value in values {
       input.add("{batch},{if at == 0 { 25 } else { oven }},{21 * at},{attribute},{value}\n")
     }
@@ -341,8 +342,8 @@ test "a leg that's warmer than the ovens withholds the date" with scenarios {
 test "a trial with no date gets the same refusal with a journey" with scenarios {
   var refuted = example_without(row => row[0] is 'B' | 'C' or row.contains("crunch"))
   refuted.add("\nA,25,0,crunch,9.03")
-  series = [(25, [8.81, 8.55, 8.31]), (35, [8.68, 8.42, 8.1]), (45, [7.64, 6.35, 5.02])]
-  for (oven, values) in series {
+  measured = [(25, [8.81, 8.55, 8.31]), (35, [8.68, 8.42, 8.1]), (45, [7.64, 6.35, 5.02])]
+  for (oven, values) in measured {
     for at, value in values { refuted.add("\nA,{oven},{15 * (at + 1)},crunch,{value}") }
   }
 
@@ -462,6 +463,10 @@ test "a row that can't be read stops the run, even from an ignored oven" with sc
   with_tool(() => {
     expect run_command("{usual_limits} --max-oven 45", input: example + "A,55,7,crunch,\n")
       == rejected(`line 119: value must be 0 or a positive number (1e-30 to 1e30), but it is ""`)
+    expect run_command("{usual_limits} --max-oven 45", input: example + "A,55,7,rancidity,<0.1\n")
+      == rejected(
+        `line 119: value must be 0 or a positive number (1e-30 to 1e30), but it is "<0.1"`
+      )
   })
 }
 
@@ -687,7 +692,7 @@ test "boxes that go rancid up to 5 °C above the room withhold the date" with sc
 test "boxes a little above the room may pass the limit before the date, as the fit says"
     with scenarios {
   // Each was measured every 50 days. At 30 °C, rancidity is past its limit on day 200.
-  series = [
+  measured = [
     ("crunch", 30, [8.83, 8.53, 8.38, 8.12]),
     ("crunch", 35, [8.71, 8.5, 8.16, 7.87]),
     ("crunch", 40, [8.66, 8.32, 7.92, 7.57]),
@@ -701,7 +706,7 @@ test "boxes a little above the room may pass the limit before the date, as the f
 
   var input = "batch,temperature,day,attribute,value\n"
   input.add("A,25,0,crunch,9.0\nA,25,0,rancidity,0.8\nA,25,0,vitamin,100.3\n")
-  for (attribute, oven, values) in series {
+  for (attribute, oven, values) in measured {
     for at, value in values { input.add("A,{oven},{50 * (at + 1)},{attribute},{value}\n") }
   }
 
@@ -816,6 +821,311 @@ test "any option with a value is refused by name if it's given twice" with scena
         expect run_command("{again} trial.csv {options}")
           == rejected("{pair[0]} was given twice (see --help)")
       }
+    }
+  })
+}
+
+test "the columns' order and case, other columns and blanks change nothing" with scenarios {
+  rows = example.lines()[1..].map(row => {
+    [batch, celsius, day, attribute, value] = row.split(',').list() else panic("a row has 5 cells")
+    note = if row == "A,35,21,vitamin,95.8" { `"resealed, dented"` } else { "" }
+    "{value},{note}, {attribute[..1].upper_ascii()}{attribute[1..]} ,{day}, {batch},{celsius}\n"
+  })
+
+  input = "Value,Note, Attribute ,DAY,Batch,Temperature\n"
+    + rows.chunks(39).map(batch => batch.join("")).join(",,,,,\n")
+  with_tool(() => {
+    expect run_command(usual_limits, input: input) == CommandResult { stdout: example_report }
+  })
+}
+
+// Three batches whose crunch and vitamin are alike, and last over 700 days.
+fn with_rancidity(rows: [Measurement]) -> Text {
+  others = ["A", "B", "C"].flat_map(batch => {
+    crunch = series(batch, :crunch, 9.0, 14.0, [
+      (35, [8.85, 8.7, 8.55, 8.4]),
+      (40, [8.76, 8.52, 8.28, 8.05]),
+      (45, [8.62, 8.25, 7.87, 7.5]),
+    ])
+
+    crunch + series(batch, :vitamin, 100.0, 14.0, [
+      (35, [99.1, 98.1, 97.2, 96.3]),
+      (40, [98.5, 97.0, 95.5, 94.0]),
+      (45, [97.7, 95.3, 93.0, 90.6]),
+    ])
+  })
+
+  to_csv(rows + others)
+}
+
+test "a batch with its own shapes may start at 0, and is straight if it stays there"
+    with scenarios {
+  straight = series("A", :rancidity, 0.12, 14.0, [
+    (35, [0.31, 0.49, 0.68, 0.87]),
+    (40, [0.42, 0.72, 1.01, 1.31]),
+    (45, [0.59, 1.06, 1.53, 2.0]),
+  ])
+
+  growing = series("B", :rancidity, 0.0, 14.0, [
+    (35, [0.09, 0.14, 0.21, 0.32]),
+    (40, [0.12, 0.23, 0.44, 0.85]),
+    (45, [0.17, 0.48, 1.37, 3.88]),
+  ])
+
+  blank = straight.map(row => Measurement { ..row, batch: "C", value: 0.0 })
+  report = """
+    Shelf life at 25 °C: 301 days
+    Limited by: rancidity in batch B
+
+    Days to each limit, with 95% confidence
+    attribute  limit        days  change       batches
+    crunch     at least 6    748  straight     pooled (p = 1.000)
+    rancidity  at most 4     301  exponential  differ (p < 0.001)
+    vitamin    at least 75   978  straight     pooled (p = 1.000)
+
+    Fits at 25 °C
+    attribute  batch   start   per day  Ea kJ/mol  likeliest days  cautious days
+    crunch     (all)    9.00  -0.00398       75.2             753            748
+    rancidity  A       0.121  +0.00496       75.4             782            773
+    rancidity  B      0.0549    +1.26%       71.3             341            301
+    rancidity  C           0         0        0.0     not reached    not reached
+    vitamin    (all)     100   -0.0253       74.7             990            978
+
+    Rates per day in storage
+    attribute  batch  stored at  measured  Arrhenius
+    crunch     (all)      35 °C   -0.0107    -0.0106
+    crunch     (all)      40 °C   -0.0170    -0.0170
+    crunch     (all)      45 °C   -0.0268    -0.0268
+    rancidity  A          35 °C   +0.0133    +0.0133
+    rancidity  A          40 °C   +0.0212    +0.0213
+    rancidity  A          45 °C   +0.0335    +0.0335
+    rancidity  B          35 °C    +3.20%     +3.19%
+    rancidity  B          40 °C    +4.96%     +4.98%
+    rancidity  B          45 °C    +7.66%     +7.65%
+    rancidity  C          35 °C         0          0
+    rancidity  C          40 °C         0          0
+    rancidity  C          45 °C         0          0
+    vitamin    (all)      35 °C   -0.0668    -0.0672
+    vitamin    (all)      40 °C    -0.107     -0.107
+    vitamin    (all)      45 °C    -0.168     -0.168
+
+    """
+
+  with_tool(() => {
+    expect run_command(usual_limits, input: with_rancidity(straight + growing + blank))
+      == CommandResult { stdout: report }
+  })
+}
+
+test "of two batches with their own shapes and too few temperatures, the first is named"
+    with scenarios {
+  growing = series("A", :rancidity, 0.8, 14.0, [
+    (35, [0.97, 1.19, 1.44, 1.76]),
+    (45, [1.31, 2.15, 3.52, 5.76]),
+  ])
+
+  straight = series("B", :rancidity, 0.8, 14.0, [
+    (35, [1.05, 1.3, 1.55, 1.8]),
+    (45, [1.43, 2.05, 2.68, 3.3]),
+  ])
+
+  complete = series("C", :rancidity, 0.8, 14.0, [
+    (35, [1.42, 2.05, 2.67, 3.29]),
+    (40, [1.79, 2.79, 3.78, 4.78]),
+    (45, [2.36, 3.93, 5.49, 7.05]),
+  ])
+
+  with_tool(() => {
+    expect run_command(usual_limits, input: with_rancidity(growing + straight + complete))
+      == CommandResult {
+        exit_code: 1,
+        stderr: "No date: rancidity in batch A was measured after day 0 at 2 temperatures, "
+          + "and needs 3 (the batch isn't pooled with others).\n",
+      }
+  })
+}
+
+test "batches that aren't covered go by their first row that's kept, if any is" with scenarios {
+  input = example_without(row => row[0] is 'B' | 'C' and row.contains("vitamin"))
+    .replace("value\n", "value\nC,55,7,vitamin,71.0\nD,55,7,rancidity,3.5\n")
+  report = """
+    Shelf life at 25 °C: 238 days
+    Limited by: rancidity in batch C
+    Not covered: crunch in batch D
+    Not covered: rancidity in batch D
+    Not covered: vitamin in batch D
+    Not covered: vitamin in batch B
+    Not covered: vitamin in batch C
+    Ignored: 2 readings stored above 45 °C
+
+    Days to each limit, with 95% confidence
+    attribute  limit        days  change                              batches
+    crunch     at least 6    356  straight (both fit; this is safer)  pooled (p = 0.391)
+    rancidity  at most 4     238  exponential                         differ (p < 0.001)
+    vitamin    at least 75   381  exponential                         only one
+
+    Fits at 25 °C
+    attribute  batch  start   per day  Ea kJ/mol  likeliest days  cautious days
+    crunch     (all)   8.99  -0.00772       60.9             387            356
+    rancidity  A      0.812   +0.485%       70.4             328            308
+    rancidity  B      0.779   +0.519%       71.2             314            298
+    rancidity  C      0.788   +0.623%       68.9             260            238
+    vitamin    A       99.8  -0.0653%       96.0             437            381
+
+    Rates per day in storage
+    attribute  batch  stored at  measured  Arrhenius
+    crunch     (all)      35 °C   -0.0173    -0.0171
+    crunch     (all)      40 °C   -0.0247    -0.0250
+    crunch     (all)      45 °C   -0.0363    -0.0362
+    rancidity  A          35 °C    +1.22%     +1.22%
+    rancidity  A          40 °C    +1.90%     +1.89%
+    rancidity  A          45 °C    +2.89%     +2.89%
+    rancidity  B          35 °C    +1.31%     +1.32%
+    rancidity  B          40 °C    +2.06%     +2.05%
+    rancidity  B          45 °C    +3.15%     +3.16%
+    rancidity  C          35 °C    +1.55%     +1.54%
+    rancidity  C          40 °C    +2.34%     +2.36%
+    rancidity  C          45 °C    +3.58%     +3.58%
+    vitamin    A          35 °C   -0.216%    -0.229%
+    vitamin    A          40 °C   -0.432%    -0.417%
+    vitamin    A          45 °C   -0.741%    -0.745%
+
+    """
+
+  with_tool(() => {
+    expect run_command("{usual_limits} --max-oven 45", input: input)
+      == CommandResult { stdout: report }
+  })
+}
+
+test "the tables have a row for each listed temperature, though an oven has several"
+    with scenarios {
+  var rows = List<Measurement>()
+  for setting in [35.0, 40.0, 45.0] {
+    for day in (if setting == 45.0 { 21 } else { 0 })..=84 by 21 {
+      celsius = setting - F64(day) / 2100.0
+      listed = thermometer(celsius)
+      age = F64(day) * (7200.0 * (1.0 / 298.15 - 1.0 / (celsius + 273.15))).exp()
+      rows.push(reading("A", listed, F64(day), :crunch, shown(9.0 - age / 100.0, 1)))
+      rows.push(reading("A", listed, F64(day), :rancidity, shown(0.8 + age / 200.0, 2)))
+      rows.push(reading("A", listed, F64(day), :vitamin, shown(100.0 - age / 30.0, 1)))
+    }
+  }
+
+  report = """
+    Shelf life at 25 °C: 290 days
+    Limited by: crunch in batch A
+
+    Days to each limit, with 95% confidence
+    attribute  limit        days  change    batches
+    crunch     at least 6    290  straight  only one
+    rancidity  at most 4     632  straight  only one
+    vitamin    at least 75   735  straight  only one
+
+    Fits at 25 °C
+    attribute  batch  start   per day  Ea kJ/mol  likeliest days  cautious days
+    crunch     A       8.99  -0.00983       60.4             303            290
+    rancidity  A      0.800  +0.00503       59.6             636            632
+    vitamin    A        100   -0.0335       59.7             746            735
+
+    Rates per day in storage
+    attribute  batch  stored at  measured  Arrhenius
+    crunch     A       34.96 °C   -0.0213    -0.0216
+    crunch     A       34.97 °C   -0.0220    -0.0216
+    crunch     A       34.98 °C   -0.0211    -0.0216
+    crunch     A       34.99 °C   -0.0231    -0.0217
+    crunch     A       39.96 °C   -0.0320    -0.0315
+    crunch     A       39.97 °C   -0.0315    -0.0315
+    crunch     A       39.98 °C   -0.0306    -0.0315
+    crunch     A       39.99 °C   -0.0326    -0.0316
+    crunch     A       44.96 °C   -0.0451    -0.0454
+    crunch     A       44.97 °C   -0.0458    -0.0454
+    crunch     A       44.98 °C   -0.0449    -0.0454
+    crunch     A       44.99 °C   -0.0469    -0.0455
+    rancidity  A       34.96 °C   +0.0109    +0.0109
+    rancidity  A       34.97 °C   +0.0109    +0.0109
+    rancidity  A       34.98 °C   +0.0109    +0.0110
+    rancidity  A       34.99 °C   +0.0109    +0.0110
+    rancidity  A       39.96 °C   +0.0158    +0.0159
+    rancidity  A       39.97 °C   +0.0159    +0.0159
+    rancidity  A       39.98 °C   +0.0159    +0.0159
+    rancidity  A       39.99 °C   +0.0157    +0.0159
+    rancidity  A       44.96 °C   +0.0227    +0.0227
+    rancidity  A       44.97 °C   +0.0227    +0.0227
+    rancidity  A       44.98 °C   +0.0229    +0.0228
+    rancidity  A       44.99 °C   +0.0228    +0.0228
+    vitamin    A       34.96 °C   -0.0727    -0.0729
+    vitamin    A       34.97 °C   -0.0731    -0.0730
+    vitamin    A       34.98 °C   -0.0739    -0.0730
+    vitamin    A       34.99 °C   -0.0716    -0.0731
+    vitamin    A       39.96 °C    -0.106     -0.106
+    vitamin    A       39.97 °C    -0.106     -0.106
+    vitamin    A       39.98 °C    -0.105     -0.106
+    vitamin    A       39.99 °C    -0.105     -0.106
+    vitamin    A       44.96 °C    -0.151     -0.152
+    vitamin    A       44.97 °C    -0.152     -0.152
+    vitamin    A       44.98 °C    -0.152     -0.152
+    vitamin    A       44.99 °C    -0.153     -0.152
+
+    """
+
+  with_tool(() => {
+    expect run_command(usual_limits, input: to_csv(rows)) == CommandResult { stdout: report }
+  })
+}
+
+test "a cereal that starts past two limits gets 0 days, by the first attribute and batch"
+    with scenarios {
+  report = """
+    Shelf life at 25 °C: 0 days
+    Limited by: rancidity in batch A
+
+    Days to each limit, with 95% confidence
+    attribute  limit         days  change                              batches
+    crunch     at least 6     356  straight (both fit; this is safer)  pooled (p = 0.391)
+    rancidity  at most 0.5      0  exponential                         differ (p < 0.001)
+    vitamin    at least 101     0  exponential                         pooled (p = 0.593)
+
+    Fits at 25 °C
+    attribute  batch  start   per day  Ea kJ/mol  likeliest days  cautious days
+    crunch     (all)   8.99  -0.00772       60.9             387            356
+    rancidity  A      0.812   +0.485%       70.4               0              0
+    rancidity  B      0.779   +0.519%       71.2               0              0
+    rancidity  C      0.788   +0.623%       68.9               0              0
+    vitamin    (all)    100  -0.0662%       95.7               0              0
+
+    Rates per day in storage
+    attribute  batch  stored at  measured  Arrhenius
+    crunch     (all)      35 °C   -0.0173    -0.0171
+    crunch     (all)      40 °C   -0.0247    -0.0250
+    crunch     (all)      45 °C   -0.0363    -0.0362
+    rancidity  A          35 °C    +1.22%     +1.22%
+    rancidity  A          40 °C    +1.90%     +1.89%
+    rancidity  A          45 °C    +2.89%     +2.89%
+    rancidity  B          35 °C    +1.31%     +1.32%
+    rancidity  B          40 °C    +2.06%     +2.05%
+    rancidity  B          45 °C    +3.15%     +3.16%
+    rancidity  C          35 °C    +1.55%     +1.54%
+    rancidity  C          40 °C    +2.34%     +2.36%
+    rancidity  C          45 °C    +3.58%     +3.58%
+    vitamin    (all)      35 °C   -0.228%    -0.232%
+    vitamin    (all)      40 °C   -0.425%    -0.420%
+    vitamin    (all)      45 °C   -0.748%    -0.749%
+
+    """
+
+  with_tool(() => {
+    expect run_command("trial.csv --min-crunch 6 --max-rancidity 0.5 --min-vitamin 101")
+      == CommandResult { stdout: report }
+  })
+}
+
+test "there's no date if nothing reaches its limit in 100 years" with scenarios {
+  with_tool(() => {
+    expect run_command("trial.csv {usual_limits} --room -60") == CommandResult {
+      exit_code: 1,
+      stderr: "No date: nothing reaches its limit in 100 years, so check the limits and the "
+        + "measurements.\n",
     }
   })
 }
