@@ -1,5 +1,7 @@
 // Works out how long one attribute stays within its limit.
 
+part specs/assessment
+
 import ./arrhenius
 import ./line
 import ./pooling { Finding, Group }
@@ -49,157 +51,48 @@ pub fn Assessment.worst(self) -> read Life {
   @lives.min_by(life => life.cautious) else panic("an assessment has a life")
 }
 
-spec fn is_stored(measurement: Measurement, attribute: Attribute) -> Bool {
-  measurement.attribute == attribute and measurement.day > 0.0
-}
-
-// Says that one batch was itself measured at three storage temperatures.
-pub spec fn has_three_temperatures(measurements: [Measurement], attribute: Attribute) -> Bool {
-  any a in measurements {
-    any b in measurements {
-      any c in measurements {
-        is_stored(a, attribute)
-          and is_stored(b, attribute)
-          and is_stored(c, attribute)
-          and a.batch == b.batch
-          and a.batch == c.batch
-          and a.temperature != b.temperature
-          and a.temperature != c.temperature
-          and b.temperature != c.temperature
-      }
-    }
-  }
-}
-
-pub spec fn has_no_slips(measurements: [Measurement], attribute: Attribute, room: Celsius) -> Bool {
-  opaque
-  slips.find(measurements, attribute, room) returns _
-    and slips.find(measurements, attribute, room).is_empty()
-}
-
-// Says that the lives come from these rows, for this room, with every reading counted once.
-pub spec fn Assessment.is_from(self, measurements: [Measurement], room: Celsius) -> Bool {
-  opaque
-  are_for_trial = every life in @lives {
-    life.scale.attribute == @attribute
-      and shape.keeps_values(life.scale, measurements)
-      and life.group.fit.room == room
-  }
-
-  are_for_trial
-    and if @finding is :alike(p_value) {
-      p_value >= 0.25 and @lives is [all] and shape.are_pooled([all.group], measurements, all.scale)
-    } else {
-      @has_a_life_for_each_batch(measurements)
-    }
-}
-
-// There's one life for each batch with readings of the attribute, and it comes from just those.
-spec fn Assessment.has_a_life_for_each_batch(self, measurements: [Measurement]) -> Bool {
-  hold_their_own = every life in @lives {
-    shape.holds_its_own(life.group, measurements, life.scale)
-  }
-
-  hold_their_own and @lives.all_distinct(life => life.group.batch) and every row in measurements {
-    if row.attribute == @attribute {
-      any life in @lives { life.group.batch == row.batch }
-    }
-  }
-}
-
-// Says that the models are those of every shape that these rows leave open: for each batch alone,
-// if several together leave just one open, and aren't pooled in it.
-pub spec fn are_open_shapes(
-  models: [Model],
+pub fn assess(
   measurements: [Measurement],
   attribute: Attribute,
+  limit: Limit,
   room: Celsius,
-) -> Bool {
-  opaque
-  if not (shape.plausible_models(measurements, attribute, room) returns _) { return false }
-  together = shape.plausible_models(measurements, attribute, room)
-  if together.size != 1 or together[0].comparison.groups.size <= 1 {
-    return identical(models, together)
+) -> Assessment {
+  claim if succeeds { has_three_temperatures(measurements, attribute) }
+  claim if succeeds { result.attribute == attribute and result.limit == limit }
+
+  claim if succeeds {
+    result.counts_each_reading_once(measurements, room) and result.has_checked_lives()
   }
 
-  shape.models_by_batch(measurements, attribute, room) returns _
-    and identical(
-      models,
-      shape.models_by_batch(measurements, attribute, room).flat_map(own => own.models),
-    )
-}
+  claim if succeeds { result.has_open_shapes(measurements, room) }
 
-// Says that it's the life of a fit in one of the models.
-spec fn Life.is_among(self, models: [Model]) -> Bool {
-  any model in models {
-    identical(model.scale, @scale)
-      and any group in model.comparison.groups { identical(group, @group) }
-  }
-}
+  // No life comes from readings of which one has slipped.
+  claim if succeeds { has_no_slips(measurements, attribute, room) }
 
-spec fn Assessment.has_lives_of_its_models(self) -> Bool {
-  every life in @lives { life.is_among(@models) }
-}
-
-pub spec fn Assessment.has_open_shapes(self, measurements: [Measurement], room: Celsius) -> Bool {
-  are_open_shapes(@models, measurements, @attribute, room) and @has_lives_of_its_models()
-}
-
-// Says that a fit may be extrapolated: it has three storage temperatures of its own and scatter to
-// judge it by, and heat doesn't clearly slow it.
-pub spec fn is_sound(fit: arrhenius.Fit) -> Bool {
-  opaque
-  has_three_ovens = any a in fit.samples {
-    any b in fit.samples {
-      any c in fit.samples {
-        a.day > 0.0
-          and b.day > 0.0
-          and c.day > 0.0
-          and a.temperature != b.temperature
-          and a.temperature != c.temperature
-          and b.temperature != c.temperature
-      }
-    }
+  // When both shapes fit, the shorter life is taken.
+  claim if succeeds {
+    every_fit_lasts(result.models, limit, result.worst().cautious)
   }
 
-  has_three_ovens
-    and fit.scatter.freedom > 0
-    and fit.is_slowed_by_heat() returns _
-    and not fit.is_slowed_by_heat()
-}
-
-// Says that `days` is a sound fit's cautious bound on the days to `limit`, and that it passed the
-// check against the boxes that were kept near the room's temperature, or cooler.
-pub spec fn is_bound(days: F64, fit: arrhenius.Fit, scale: Scale, limit: Limit) -> Bool {
-  opaque
-  is_sound(fit)
-    and fit.scatter.freedom > 0
-    and fit.cautious_days(scale.staleness(limit)) returns _
-    and identical(days, fit.cautious_days(scale.staleness(limit)))
-    and fit.refuted_at(scale.staleness(limit), days) returns _
-    and fit.refuted_at(scale.staleness(limit), days) is none
-}
-
-pub spec fn Assessment.has_sound_lives(self) -> Bool {
-  every life in @lives { is_bound(life.cautious, life.group.fit, life.scale, @limit) }
-}
-
-// Says that every fit, in every one of the models, passed the cross-checks, and that `days` is no
-// more than its cautious bound.
-pub spec fn outlast(models: [Model], limit: Limit, days: F64) -> Bool {
-  every model in models {
-    every group in model.comparison.groups {
-      group.fit.scatter.freedom > 0
-        and group.fit.cautious_days(model.scale.staleness(limit)) returns _
-        and is_bound(
-          group.fit.cautious_days(model.scale.staleness(limit)),
-          group.fit,
-          model.scale,
-          limit,
-        )
-        and days <= group.fit.cautious_days(model.scale.staleness(limit))
-    }
+  temperatures = storage_temperatures(measurements, attribute)
+  if temperatures.size < min_temperatures {
+    fail Refusal { attribute, reason: :too_few_temperatures(temperatures.size) }
   }
+
+  if not has_batch_at_three_temperatures(measurements, attribute) {
+    fail Refusal { attribute, reason: :no_batch_at_three_temperatures }
+  }
+
+  slipped = slips.find(measurements, attribute, room)
+  if not slipped.is_empty() { fail Refusal { attribute, reason: :slipped(slipped) } }
+
+  models = shape.plausible_models(measurements, attribute, room)
+  if models is [only] and only.comparison.groups.size > 1 {
+    // The other batches may have ruled out the very shape that the worst one follows.
+    return assess_each_alone(measurements, attribute, limit, room, only.comparison.finding)
+  }
+
+  assess_safest(models, limit)
 }
 
 fn storage_temperatures(measurements: [Measurement], attribute: Attribute) -> List<Celsius> {
@@ -236,48 +129,6 @@ fn has_batch_at_three_temperatures(measurements: [Measurement], attribute: Attri
   false
 }
 
-pub fn assess(
-  measurements: [Measurement],
-  attribute: Attribute,
-  limit: Limit,
-  room: Celsius,
-) -> Assessment {
-  claim if succeeds { has_three_temperatures(measurements, attribute) }
-  claim if succeeds { result.attribute == attribute and result.limit == limit }
-
-  claim if succeeds {
-    result.is_from(measurements, room) and result.has_sound_lives()
-  }
-
-  claim if succeeds { result.has_open_shapes(measurements, room) }
-
-  // No life comes from readings of which one has slipped.
-  claim if succeeds { has_no_slips(measurements, attribute, room) }
-
-  // When both shapes fit, the shorter life is taken.
-  claim if succeeds { outlast(result.models, limit, result.worst().cautious) }
-
-  temperatures = storage_temperatures(measurements, attribute)
-  if temperatures.size < min_temperatures {
-    fail Refusal { attribute, reason: :too_few_temperatures(temperatures.size) }
-  }
-
-  if not has_batch_at_three_temperatures(measurements, attribute) {
-    fail Refusal { attribute, reason: :no_batch_at_three_temperatures }
-  }
-
-  slipped = slips.find(measurements, attribute, room)
-  if not slipped.is_empty() { fail Refusal { attribute, reason: :slipped(slipped) } }
-
-  models = shape.plausible_models(measurements, attribute, room)
-  if models is [only] and only.comparison.groups.size > 1 {
-    // The other batches may have ruled out the very shape that the worst one follows.
-    return assess_each_alone(measurements, attribute, limit, room, only.comparison.finding)
-  }
-
-  assess_safest(models, limit)
-}
-
 // Gives each batch the life that it would get alone.
 fn assess_each_alone(
   measurements: [Measurement],
@@ -288,9 +139,9 @@ fn assess_each_alone(
 ) -> Assessment {
   proved require finding is not :alike(_)
   claim if succeeds { result.attribute == attribute and result.limit == limit }
-  claim if succeeds { result.is_from(measurements, room) }
+  claim if succeeds { result.counts_each_reading_once(measurements, room) }
   claim if succeeds {
-    result.has_sound_lives() and result.has_lives_of_its_models()
+    result.has_checked_lives() and result.has_lives_of_its_models()
   }
 
   claim if succeeds {
@@ -301,12 +152,14 @@ fn assess_each_alone(
       )
   }
 
-  claim if succeeds { outlast(result.models, limit, result.worst().cautious) }
+  claim if succeeds {
+    every_fit_lasts(result.models, limit, result.worst().cautious)
+  }
 
   batches = shape.models_by_batch(measurements, attribute, room)
   lives = batches.map(own => shortest_life(own.models, limit))
   prove every at, life in lives {
-    life.is_among(batches[at].models) and outlast(batches[at].models, limit, life.cautious)
+    life.is_among(batches[at].models) and every_fit_lasts(batches[at].models, limit, life.cautious)
   }
 
   prove every at, life in lives {
@@ -333,17 +186,17 @@ fn assess_each_alone(
   }
 
   prove every at in 0..batches.size { found.worst().cautious <= found.lives[at].cautious }
-  prove every own in batches { outlast(own.models, limit, found.worst().cautious) }
+  prove every own in batches { every_fit_lasts(own.models, limit, found.worst().cautious) }
   found
 }
 
 fn shortest_life(models: [Model], limit: Limit) -> Life {
   claim if succeeds { result.is_among(models) }
   claim if succeeds {
-    is_bound(result.cautious, result.group.fit, result.scale, limit)
+    is_checked_life(result.cautious, result.group.fit, result.scale, limit)
   }
 
-  claim if succeeds { outlast(models, limit, result.cautious) }
+  claim if succeeds { every_fit_lasts(models, limit, result.cautious) }
 
   found = assess_safest(models, limit)
   found.worst()
@@ -355,28 +208,20 @@ fn assess_safest(models: [Model], limit: Limit) -> Assessment {
     any model in models { result.is_of(model) }
   }
 
-  claim if succeeds { result.limit == limit and result.has_sound_lives() }
+  claim if succeeds { result.limit == limit and result.has_checked_lives() }
   claim if succeeds {
     identical(result.models, models) and result.has_lives_of_its_models()
   }
 
-  claim if succeeds { outlast(models, limit, result.worst().cautious) }
+  claim if succeeds { every_fit_lasts(models, limit, result.worst().cautious) }
 
   candidates = models.map(model => assess_model(model, limit, models))
   candidates.min_by(candidate => candidate.worst().cautious) else panic("some shape is plausible")
 }
 
-// Says that the lives are those of the model's fits, with no batch left out.
-spec fn Assessment.is_of(self, model: Model) -> Bool {
-  @attribute == model.scale.attribute
-    and identical(@finding, model.comparison.finding)
-    and identical(@lives.map(life => life.group), model.comparison.groups)
-    and every life in @lives { identical(life.scale, model.scale) }
-}
-
 fn assess_model(model: Model, limit: Limit, models: [Model]) -> Assessment {
   claim if succeeds { result.is_of(model) }
-  claim if succeeds { result.limit == limit and result.has_sound_lives() }
+  claim if succeeds { result.limit == limit and result.has_checked_lives() }
   claim if succeeds { identical(result.models, models) }
 
   attribute = model.scale.attribute
@@ -405,7 +250,7 @@ fn assess_model(model: Model, limit: Limit, models: [Model]) -> Assessment {
 
 // Returns why a fit can't be extrapolated, if it can't.
 fn objection(fit: arrhenius.Fit) -> Reason? {
-  claim if result is none { is_sound(fit) }
+  claim if result is none { can_be_extrapolated(fit) }
 
   temperatures = arrhenius.storage_temperatures(fit.samples).size
   if temperatures < min_temperatures { return :too_few_temperatures(temperatures) }

@@ -61,7 +61,7 @@ pub fn estimate(
 
   // Each is worked out from all of its own readings, for the room that was asked for.
   claim if succeeds {
-    every found in result.assessments { found.is_from(measurements, room) }
+    every found in result.assessments { found.counts_each_reading_once(measurements, room) }
   }
 
   // Each keeps the fits of every open shape, for a journey to choose among.
@@ -71,7 +71,7 @@ pub fn estimate(
 
   // Each life is the cautious bound of a fit that may be extrapolated, pooled or standing alone.
   claim if succeeds {
-    every found in result.assessments { found.has_sound_lives() }
+    every found in result.assessments { found.has_checked_lives() }
   }
 
   // No attribute of any batch runs out before the date.
@@ -84,7 +84,7 @@ pub fn estimate(
   // Nor does it in a shape that fits too, but isn't the one that's reported.
   claim if succeeds {
     every found in result.assessments {
-      assessment.outlast(found.models, found.limit, F64(result.days))
+      assessment.every_fit_lasts(found.models, found.limit, F64(result.days))
     }
   }
 
@@ -100,7 +100,7 @@ pub fn estimate(
   var assessments = List<Assessment>(), refusals = List<Refusal>()
   for at, attribute in Attribute.all {
     invariant every found in assessments {
-      assessment.outlast(found.models, found.limit, found.worst().cautious)
+      assessment.every_fit_lasts(found.models, found.limit, found.worst().cautious)
     }
 
     invariant if refusals.is_empty() {

@@ -25,7 +25,7 @@ pub proof fn a_journey_never_makes_a_date_later(
     cautious: life.cautious,
   }
 
-  prove found.has_sound_lives() and found.has_open_shapes(measurements, room)
+  prove found.has_checked_lives() and found.has_open_shapes(measurements, room)
   prove bound.is_of(life.group, found.attribute, life.scale.staleness(found.limit), [])
   prove bound.is_from(found, [])
   bound_is_kept(bound, found, [], journey.legs, shipped.bounds)
