@@ -5,7 +5,7 @@ part specs/assessment
 import ./arrhenius
 import ./line
 import ./pooling { Finding, Group }
-import ./shape { Model, Scale }
+import ./shape { Cohort, Model, OpenFit, Scale }
 import ./slips
 import ./trial { Attribute, Celsius, Measurement }
 
@@ -27,9 +27,9 @@ pub data Life {
 pub data Assessment {
   attribute: Attribute,
   limit: Limit,
-  models: List<Model>,  // each shape that's left open, for all of the batches or else for each
+  open_fits: List<OpenFit>,  // each of these bounds the date, whether or not it's reported
   finding: Finding,
-  lives: List<Life>,
+  lives: List<Life>,  // in the safer shape: one for pooled batches, or else one for each
 } where lives.size > 0
 
 // Why an attribute's measurements can't support a date. A batch is named if it had to stand alone.
@@ -44,13 +44,6 @@ pub type Reason =
   | refuted_at(Celsius)
   | never_as_warm(leg_number: Int)
 
-pub fn Assessment.worst(self) -> read Life {
-  claim every life in @lives { result.cautious <= life.cautious }
-  claim any life in @lives { identical(life, result) }
-
-  @lives.min_by(life => life.cautious) else panic("an assessment has a life")
-}
-
 pub fn assess(
   measurements: [Measurement],
   attribute: Attribute,
@@ -64,14 +57,16 @@ pub fn assess(
     result.counts_each_reading_once(measurements, room) and result.has_checked_lives()
   }
 
-  claim if succeeds { result.has_open_shapes(measurements, room) }
+  claim if succeeds {
+    result.keeps_every_open_fit(measurements, room) and result.reports_only_open_fits()
+  }
 
   // No life comes from readings of which one has slipped.
   claim if succeeds { has_no_slips(measurements, attribute, room) }
 
   // When both shapes fit, the shorter life is taken.
   claim if succeeds {
-    every_fit_lasts(result.models, limit, result.worst().cautious)
+    every_fit_lasts(result.open_fits, limit, result.worst().cautious)
   }
 
   temperatures = storage_temperatures(measurements, attribute)
@@ -86,13 +81,70 @@ pub fn assess(
   slipped = slips.find(measurements, attribute, room)
   if not slipped.is_empty() { fail Refusal { attribute, reason: :slipped(slipped) } }
 
-  models = shape.plausible_models(measurements, attribute, room)
-  if models is [only] and only.comparison.groups.size > 1 {
-    // The other batches may have ruled out the very shape that the worst one follows.
-    return assess_each_alone(measurements, attribute, limit, room, only.comparison.finding)
+  cohorts = shape.cohorts(measurements, attribute, room)
+  outlooks = cohorts.map(cohort => safest_outlook(cohort, limit))
+  Assessment {
+    attribute,
+    limit,
+    open_fits: shape.open_fits(cohorts),
+    finding: outlooks[0].finding,  // one comparison of the batches is behind every cohort
+    lives: outlooks.flat_map(outlook => outlook.lives),
+  }
+}
+
+pub fn Assessment.worst(self) -> read Life {
+  claim every life in @lives { result.cautious <= life.cautious }
+  claim any life in @lives { identical(life, result) }
+
+  @lives.min_by(life => life.cautious) else panic("an assessment has a life")
+}
+
+// A cohort's lives in one shape.
+data Outlook { finding: Finding, lives: List<Life> }
+
+fn Outlook.days(self) -> Days {
+  @lives.map(life => life.cautious).min() else panic("a model has a fit")
+}
+
+// Shapes that can't be told apart in the trial may still part ways far beyond it.
+fn safest_outlook(cohort: Cohort, limit: Limit) -> Outlook {
+  is_shape_clear = cohort.models.size == 1
+  outlooks = cohort.models.map(model => Outlook {
+    finding: cohort.split_by else model.comparison.finding,
+    lives: model.comparison.groups.map(group => life_of(group, model.scale, limit, is_shape_clear)),
+  })
+
+  outlooks.min_by(outlook => outlook.days()) else panic("some shape is plausible")
+}
+
+// Refuses a fit that can't be extrapolated, or whose life the boxes near the room contradict.
+fn life_of(group: Group, scale: Scale, limit: Limit, is_shape_clear: Bool) -> Life {
+  claim if succeeds {
+    identical(result.group, group) and identical(result.scale, scale)
   }
 
-  assess_safest(models, limit)
+  claim if succeeds { is_checked_life(result.cautious, group.fit, scale, limit) }
+
+  attribute = scale.attribute
+  if objection(group.fit) is some(reason) { fail Refusal { attribute, batch: group.batch, reason } }
+
+  stale = scale.staleness(limit)
+  cautious = group.fit.cautious_days(stale)
+  if group.fit.refuted_at(stale, cautious) is some(stored) {
+    fail Refusal { attribute, batch: group.batch, reason: :refuted_at(stored) }
+  }
+
+  Life { scale, is_shape_clear, group, likeliest: group.fit.likeliest_days(stale), cautious }
+}
+
+// Returns why a fit can't be extrapolated, if it can't.
+fn objection(fit: arrhenius.Fit) -> Reason? {
+  claim if result is none { can_be_extrapolated(fit) }
+
+  temperatures = arrhenius.storage_temperatures(fit.samples).size
+  if temperatures < min_temperatures { return :too_few_temperatures(temperatures) }
+  if fit.scatter.freedom <= 0 { return :too_few_measurements }
+  if fit.is_slowed_by_heat() { :slowed_by_heat } else { none }
 }
 
 fn storage_temperatures(measurements: [Measurement], attribute: Attribute) -> List<Celsius> {
@@ -127,133 +179,4 @@ fn has_batch_at_three_temperatures(measurements: [Measurement], attribute: Attri
   }
 
   false
-}
-
-// Gives each batch the life that it would get alone.
-fn assess_each_alone(
-  measurements: [Measurement],
-  attribute: Attribute,
-  limit: Limit,
-  room: Celsius,
-  finding: Finding,
-) -> Assessment {
-  proved require finding is not :alike(_)
-  claim if succeeds { result.attribute == attribute and result.limit == limit }
-  claim if succeeds { result.counts_each_reading_once(measurements, room) }
-  claim if succeeds {
-    result.has_checked_lives() and result.has_lives_of_its_models()
-  }
-
-  claim if succeeds {
-    shape.models_by_batch(measurements, attribute, room) returns _
-      and identical(
-        result.models,
-        shape.models_by_batch(measurements, attribute, room).flat_map(own => own.models),
-      )
-  }
-
-  claim if succeeds {
-    every_fit_lasts(result.models, limit, result.worst().cautious)
-  }
-
-  batches = shape.models_by_batch(measurements, attribute, room)
-  lives = batches.map(own => shortest_life(own.models, limit))
-  prove every at, life in lives {
-    life.is_among(batches[at].models) and every_fit_lasts(batches[at].models, limit, life.cautious)
-  }
-
-  prove every at, life in lives {
-    life.group.batch == batches[at].batch
-      and life.scale.attribute == attribute
-      and life.group.fit.room == room
-      and shape.keeps_values(life.scale, measurements)
-      and shape.holds_its_own(life.group, measurements, life.scale)
-  }
-
-  prove lives.all_distinct(life => life.group.batch)
-  prove every row in measurements {
-    if row.attribute == attribute {
-      any life in lives { life.group.batch == row.batch }
-    }
-  }
-
-  found = Assessment {
-    attribute,
-    limit,
-    models: batches.flat_map(own => own.models),
-    finding,
-    lives,
-  }
-
-  prove every at in 0..batches.size { found.worst().cautious <= found.lives[at].cautious }
-  prove every own in batches { every_fit_lasts(own.models, limit, found.worst().cautious) }
-  found
-}
-
-fn shortest_life(models: [Model], limit: Limit) -> Life {
-  claim if succeeds { result.is_among(models) }
-  claim if succeeds {
-    is_checked_life(result.cautious, result.group.fit, result.scale, limit)
-  }
-
-  claim if succeeds { every_fit_lasts(models, limit, result.cautious) }
-
-  found = assess_safest(models, limit)
-  found.worst()
-}
-
-// Shapes that can't be told apart in the trial may still part ways far beyond it.
-fn assess_safest(models: [Model], limit: Limit) -> Assessment {
-  claim if succeeds {
-    any model in models { result.is_of(model) }
-  }
-
-  claim if succeeds { result.limit == limit and result.has_checked_lives() }
-  claim if succeeds {
-    identical(result.models, models) and result.has_lives_of_its_models()
-  }
-
-  claim if succeeds { every_fit_lasts(models, limit, result.worst().cautious) }
-
-  candidates = models.map(model => assess_model(model, limit, models))
-  candidates.min_by(candidate => candidate.worst().cautious) else panic("some shape is plausible")
-}
-
-fn assess_model(model: Model, limit: Limit, models: [Model]) -> Assessment {
-  claim if succeeds { result.is_of(model) }
-  claim if succeeds { result.limit == limit and result.has_checked_lives() }
-  claim if succeeds { identical(result.models, models) }
-
-  attribute = model.scale.attribute
-  stale = model.scale.staleness(limit)
-  lives = model.comparison.groups.map(group => {
-    if objection(group.fit) is some(reason) {
-      fail Refusal { attribute, batch: group.batch, reason }
-    }
-
-    cautious = group.fit.cautious_days(stale)
-    if group.fit.refuted_at(stale, cautious) is some(stored) {
-      fail Refusal { attribute, batch: group.batch, reason: :refuted_at(stored) }
-    }
-
-    Life {
-      scale: model.scale,
-      is_shape_clear: models.size == 1,
-      group,
-      likeliest: group.fit.likeliest_days(stale),
-      cautious,
-    }
-  })
-
-  Assessment { attribute, limit, models, finding: model.comparison.finding, lives }
-}
-
-// Returns why a fit can't be extrapolated, if it can't.
-fn objection(fit: arrhenius.Fit) -> Reason? {
-  claim if result is none { can_be_extrapolated(fit) }
-
-  temperatures = arrhenius.storage_temperatures(fit.samples).size
-  if temperatures < min_temperatures { return :too_few_temperatures(temperatures) }
-  if fit.scatter.freedom <= 0 { return :too_few_measurements }
-  if fit.is_slowed_by_heat() { :slowed_by_heat } else { none }
 }

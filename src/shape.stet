@@ -37,7 +37,17 @@ pub fn Scale.value(self, staleness: F64) -> F64 {
   }
 }
 
+// The fits in one shape: one for all of the batches if they're pooled, or else one for each.
 pub data Model { scale: Scale, comparison: Comparison }
+
+// Batches that take their shape together: all of the trial's, or else just one.
+pub data Cohort {
+  models: List<Model>,  // one for each shape that its readings leave open
+  split_by: Finding?,   // how the batches compared, if that's why this one stands alone
+}
+
+// A fit in a shape that's left open for its batch, or for the pooled batches.
+pub data OpenFit { scale: Scale, group: Group }
 
 // What a row has to become on a scale. It's spelled out, so that it shares no slip with the code.
 pub spec fn sample_of(row: Measurement, scale: Scale) -> Sample {
@@ -179,6 +189,56 @@ pub fn plausible_models(
   straight = fit_model(measurements, Scale { attribute, shape: :straight }, room)
   logarithmic = exponential_scale(measurements, attribute) else return [straight]
   left_open(straight, fit_model(measurements, logarithmic, room))
+}
+
+// Says that the batches are one cohort, unless several leave just one shape open together and
+// aren't pooled in it. Then each is a cohort of its own.
+pub spec fn are_cohorts_of(
+  found: [Cohort],
+  measurements: [Measurement],
+  attribute: Attribute,
+  room: Celsius,
+) -> Bool {
+  opaque
+  if not (plausible_models(measurements, attribute, room) returns _) { return false }
+  together = plausible_models(measurements, attribute, room)
+  if together.size != 1 or together[0].comparison.groups.size <= 1 {
+    return found is [all] and identical(all.models, together)
+  }
+
+  models_by_batch(measurements, attribute, room) returns _
+    and identical(
+      found.map(cohort => cohort.models),
+      models_by_batch(measurements, attribute, room).map(own => own.models),
+    )
+}
+
+pub fn cohorts(measurements: [Measurement], attribute: Attribute, room: Celsius) -> List<Cohort> {
+  claim are_cohorts_of(result, measurements, attribute, room)
+
+  together = plausible_models(measurements, attribute, room)
+  if together is [only] and only.comparison.groups.size > 1 {
+    // The other batches may have ruled out the very shape that the worst one follows.
+    return models_by_batch(measurements, attribute, room)
+      .map(own => Cohort { models: own.models, split_by: only.comparison.finding })
+  }
+
+  [Cohort { models: together, split_by: none }]
+}
+
+// Returns the fits by cohort, then by shape and then by batch, which is how refusals and ties go.
+pub fn open_fits(found: [Cohort]) -> List<OpenFit> {
+  claim identical(result, fits_in(found))
+
+  found.flat_map(cohort => cohort.models.flat_map(model => {
+    model.comparison.groups.map(group => OpenFit { scale: model.scale, group })
+  }))
+}
+
+pub spec fn fits_in(found: [Cohort]) -> [OpenFit] {
+  found.flat_map(cohort => cohort.models.flat_map(model => {
+    model.comparison.groups.map(group => OpenFit { scale: model.scale, group })
+  }))
 }
 
 // One batch alone, with a model for each shape that its own readings leave open.

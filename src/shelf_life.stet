@@ -66,7 +66,9 @@ pub fn estimate(
 
   // Each keeps the fits of every open shape, for a journey to choose among.
   claim if succeeds {
-    every found in result.assessments { found.has_open_shapes(measurements, room) }
+    every found in result.assessments {
+      found.keeps_every_open_fit(measurements, room) and found.reports_only_open_fits()
+    }
   }
 
   // Each life is the cautious bound of a fit that may be extrapolated, pooled or standing alone.
@@ -84,7 +86,7 @@ pub fn estimate(
   // Nor does it in a shape that fits too, but isn't the one that's reported.
   claim if succeeds {
     every found in result.assessments {
-      assessment.every_fit_lasts(found.models, found.limit, F64(result.days))
+      assessment.every_fit_lasts(found.open_fits, found.limit, F64(result.days))
     }
   }
 
@@ -100,7 +102,7 @@ pub fn estimate(
   var assessments = List<Assessment>(), refusals = List<Refusal>()
   for at, attribute in Attribute.all {
     invariant every found in assessments {
-      assessment.every_fit_lasts(found.models, found.limit, found.worst().cautious)
+      assessment.every_fit_lasts(found.open_fits, found.limit, found.worst().cautious)
     }
 
     invariant if refusals.is_empty() {

@@ -15,7 +15,7 @@ pub data ShippedLife {
   journey: Journey,
   days: Int,
   limiting: Bound,
-  bounds: List<Bound>,  // by attribute, and then in its models' order, which is how ties go
+  bounds: List<Bound>,  // by attribute, and then in its open fits' order, which is how ties go
 }
 
 // Returns an attribute's cautious life, if the journey ended after `leg_count` legs.
@@ -36,22 +36,18 @@ spec fn Bound.is_of(self, group: Group, attribute: Attribute, stale: F64, legs: 
 
 // Says that it's the life of one of an attribute's fits, in a shape that's left open.
 spec fn Bound.is_from(self, found: Assessment, legs: [Leg]) -> Bool {
-  any model in found.models {
-    any group in model.comparison.groups {
-      @is_of(group, found.attribute, model.scale.staleness(found.limit), legs)
-    }
+  any open in found.open_fits {
+    @is_of(open.group, found.attribute, open.scale.staleness(found.limit), legs)
   }
 }
 
 // Says that each of an attribute's fits, in each open shape, has a bound after each leg.
 spec fn cover(bounds: [Bound], found: Assessment, legs: [Leg]) -> Bool {
-  every model in found.models {
-    every group in model.comparison.groups {
-      every count in 0..=legs.size {
-        any bound in bounds {
-          bound.leg_count == count
-            and bound.is_of(group, found.attribute, model.scale.staleness(found.limit), legs)
-        }
+  every open in found.open_fits {
+    every count in 0..=legs.size {
+      any bound in bounds {
+        bound.leg_count == count
+          and bound.is_of(open.group, found.attribute, open.scale.staleness(found.limit), legs)
       }
     }
   }
@@ -59,12 +55,10 @@ spec fn cover(bounds: [Bound], found: Assessment, legs: [Leg]) -> Bool {
 
 // Says that each of an attribute's fits, in each open shape, had boxes as warm as each leg.
 spec fn was_stored_as_warm(found: Assessment, legs: [Leg]) -> Bool {
-  every model in found.models {
-    every group in model.comparison.groups {
-      every leg in legs {
-        any sample in group.fit.samples {
-          sample.day > 0.0 and sample.temperature >= leg.temperature
-        }
+  every open in found.open_fits {
+    every leg in legs {
+      any sample in open.group.fit.samples {
+        sample.day > 0.0 and sample.temperature >= leg.temperature
       }
     }
   }
@@ -86,27 +80,25 @@ fn attribute_bounds(found: Assessment, legs: [Leg]) -> List<Bound> {
   claim cover(result, found, legs)
   claim every bound in result { bound.is_from(found, legs) }
 
-  found.models.flat_map(model => model.comparison.groups.flat_map(group => {
-    group_bounds(group, found.attribute, model.scale.staleness(found.limit), legs)
-  }))
+  found.open_fits.flat_map(open => {
+    group_bounds(open.group, found.attribute, open.scale.staleness(found.limit), legs)
+  })
 }
 
 // Names the first fit with a leg that's warmer than all of its ovens, and its first such leg.
 fn objection(found: Assessment, legs: [Leg]) -> Refusal? {
   claim (result is none) == was_stored_as_warm(found, legs)
 
-  for model in found.models {
-    for group in model.comparison.groups {
-      too_warm = legs.find_where(leg => {
-        group.fit.samples.all(sample => sample.day == 0.0 or sample.temperature < leg.temperature)
-      })
+  for open in found.open_fits {
+    too_warm = legs.find_where(leg => {
+      open.group.fit.samples.all(s => s.day == 0.0 or s.temperature < leg.temperature)
+    })
 
-      if too_warm is some(at) {
-        return Refusal {
-          attribute: found.attribute,
-          batch: group.batch,
-          reason: :never_as_warm(at + 1),
-        }
+    if too_warm is some(at) {
+      return Refusal {
+        attribute: found.attribute,
+        batch: open.group.batch,
+        reason: :never_as_warm(at + 1),
       }
     }
   }

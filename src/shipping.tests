@@ -163,7 +163,7 @@ test "a batch may rely on another's hotter oven only if every open shape pools t
     cool = Recipe { ..warm, temperatures: [35, 40, 45], seed: u64(seed + 100) }
     rows = with_rancidity(warm.readings(:rancidity) + cool.readings(:rancidity, batch: "B"))
     found = assessment.assess(rows, :rancidity, limits.rancidity, 25)
-    if found.models.all(model => model.comparison.finding is :alike(_)) {
+    if found.open_fits.all(open => open.group.batch is none) {
       expect refusals(rows, "1@50") == []
       pooled += 1
     } else {

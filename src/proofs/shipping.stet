@@ -25,7 +25,7 @@ pub proof fn a_journey_never_makes_a_date_later(
     cautious: life.cautious,
   }
 
-  prove found.has_checked_lives() and found.has_open_shapes(measurements, room)
+  prove found.has_checked_lives() and found.reports_only_open_fits()
   prove bound.is_of(life.group, found.attribute, life.scale.staleness(found.limit), [])
   prove bound.is_from(found, [])
   bound_is_kept(bound, found, [], journey.legs, shipped.bounds)
@@ -55,14 +55,12 @@ proof fn bound_is_kept(
   require short.is_prefix_of(long), bound.is_from(found, short), cover(bounds, found, long)
   claim any kept in bounds { kept.cautious == bound.cautious }
 
-  prove every model in found.models {
-    every group in model.comparison.groups {
-      if bound.is_of(group, found.attribute, model.scale.staleness(found.limit), short) {
-        0 <= bound.leg_count <= long.size and every kept in bounds {
-          if kept.leg_count == bound.leg_count
-              and kept.is_of(group, found.attribute, model.scale.staleness(found.limit), long) {
-            kept.cautious == bound.cautious
-          }
+  prove every open in found.open_fits {
+    if bound.is_of(open.group, found.attribute, open.scale.staleness(found.limit), short) {
+      0 <= bound.leg_count <= long.size and every kept in bounds {
+        if kept.leg_count == bound.leg_count
+            and kept.is_of(open.group, found.attribute, open.scale.staleness(found.limit), long) {
+          kept.cautious == bound.cautious
         }
       }
     }

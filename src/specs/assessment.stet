@@ -64,42 +64,25 @@ spec fn Assessment.has_a_life_for_each_batch(self, measurements: [Measurement]) 
   }
 }
 
-// Says that the models are those of every shape that these rows leave open: for each batch alone,
-// if several together leave just one open, and aren't pooled in it.
-pub spec fn are_open_shapes(
-  models: [Model],
+// Says that the open fits are those of every shape that these rows leave open, in every cohort.
+pub spec fn Assessment.keeps_every_open_fit(
+  self,
   measurements: [Measurement],
-  attribute: Attribute,
   room: Celsius,
 ) -> Bool {
   opaque
-  if not (shape.plausible_models(measurements, attribute, room) returns _) { return false }
-  together = shape.plausible_models(measurements, attribute, room)
-  if together.size != 1 or together[0].comparison.groups.size <= 1 {
-    return identical(models, together)
+  if not (shape.cohorts(measurements, @attribute, room) returns _) { return false }
+  cohorts = shape.cohorts(measurements, @attribute, room)
+  shape.are_cohorts_of(cohorts, measurements, @attribute, room)
+    and identical(@open_fits, shape.fits_in(cohorts))
+}
+
+pub spec fn Assessment.reports_only_open_fits(self) -> Bool {
+  every life in @lives {
+    any open in @open_fits {
+      identical(open.scale, life.scale) and identical(open.group, life.group)
+    }
   }
-
-  shape.models_by_batch(measurements, attribute, room) returns _
-    and identical(
-      models,
-      shape.models_by_batch(measurements, attribute, room).flat_map(own => own.models),
-    )
-}
-
-// Says that it's the life of a fit in one of the models.
-spec fn Life.is_among(self, models: [Model]) -> Bool {
-  any model in models {
-    identical(model.scale, @scale)
-      and any group in model.comparison.groups { identical(group, @group) }
-  }
-}
-
-spec fn Assessment.has_lives_of_its_models(self) -> Bool {
-  every life in @lives { life.is_among(@models) }
-}
-
-pub spec fn Assessment.has_open_shapes(self, measurements: [Measurement], room: Celsius) -> Bool {
-  are_open_shapes(@models, measurements, @attribute, room) and @has_lives_of_its_models()
 }
 
 // Says that a fit may be extrapolated: it has three storage temperatures of its own and scatter to
@@ -143,28 +126,14 @@ pub spec fn Assessment.has_checked_lives(self) -> Bool {
   }
 }
 
-// Says that every fit, in every one of the models, passed the cross-checks, and that `days` is no
-// more than its cautious bound.
-pub spec fn every_fit_lasts(models: [Model], limit: Limit, days: F64) -> Bool {
-  every model in models {
-    every group in model.comparison.groups {
-      group.fit.scatter.freedom > 0
-        and group.fit.cautious_days(model.scale.staleness(limit)) returns _
-        and is_checked_life(
-          group.fit.cautious_days(model.scale.staleness(limit)),
-          group.fit,
-          model.scale,
-          limit,
-        )
-        and days <= group.fit.cautious_days(model.scale.staleness(limit))
-    }
-  }
+// Says that the fit passed the cross-checks, and that `days` is no more than its cautious bound.
+spec fn lasts_at_least(days: F64, fit: arrhenius.Fit, scale: Scale, limit: Limit) -> Bool {
+  fit.scatter.freedom > 0
+    and fit.cautious_days(scale.staleness(limit)) returns _
+    and is_checked_life(fit.cautious_days(scale.staleness(limit)), fit, scale, limit)
+    and days <= fit.cautious_days(scale.staleness(limit))
 }
 
-// Says that the lives are those of the model's fits, with no batch left out.
-spec fn Assessment.is_of(self, model: Model) -> Bool {
-  @attribute == model.scale.attribute
-    and identical(@finding, model.comparison.finding)
-    and identical(@lives.map(life => life.group), model.comparison.groups)
-    and every life in @lives { identical(life.scale, model.scale) }
+pub spec fn every_fit_lasts(fits: [OpenFit], limit: Limit, days: F64) -> Bool {
+  every open in fits { lasts_at_least(days, open.group.fit, open.scale, limit) }
 }
