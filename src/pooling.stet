@@ -74,17 +74,6 @@ fn outlier_p_values(pooled: Fit, batch_fits: [Fit], apart: Scatter) -> List<F64>
   })
 }
 
-// Fits one batch, with nothing to compare it with.
-pub fn alone(batch: Batch, room: Celsius) -> Comparison {
-  own = arrhenius.fit(batch.samples, room)
-  Comparison {
-    finding: :untested,
-    groups: [Group { batch: batch.name, fit: own }],
-    batch_fits: [own],
-    scatter: own.scatter,
-  }
-}
-
 // Tests one start, rate and energy for all batches against a set for each.
 pub fn compare(batches: [Batch], room: Celsius) -> Comparison {
   claim every group in result.groups { group.fit.room == room }
@@ -103,7 +92,8 @@ pub fn compare(batches: [Batch], room: Celsius) -> Comparison {
 
   // A pooled fit has every sample.
   claim if result.finding is :alike(_) {
-    result.groups is [all]
+    batches.size != 1
+      and result.groups is [all]
       and all.batch is none
       and identical(all.fit.samples, batches.flat_map(batch => batch.samples))
   }
@@ -116,6 +106,11 @@ pub fn compare(batches: [Batch], room: Celsius) -> Comparison {
   scatter = Scatter {
     squares: batch_fits.sum(own => own.scatter.squares),
     freedom: batch_fits.sum(own => own.scatter.freedom),
+  }
+
+  // A lone batch's pooled fit would only be its own again.
+  if batches.size == 1 {
+    return Comparison { finding: :untested, groups: separate, batch_fits, scatter }
   }
 
   pooled = Group { batch: none, fit: arrhenius.fit(batches.flat_map(batch => batch.samples), room) }

@@ -1,6 +1,6 @@
 // Finds whether an attribute changes in a straight line or exponentially.
 
-part proofs/shape
+part specs/shape, proofs/shape
 
 import ./arrhenius { Sample }
 import ./pooling { Batch, Comparison, Finding, Group }
@@ -37,81 +37,6 @@ pub fn Scale.value(self, staleness: F64) -> F64 {
   }
 }
 
-// The fits in one shape: one for all of the batches if they're pooled, or else one for each.
-pub data Model { scale: Scale, comparison: Comparison }
-
-// Batches that take their shape together: all of the trial's, or else just one.
-pub data Cohort {
-  models: List<Model>,  // one for each shape that its readings leave open
-  split_by: Finding?,   // how the batches compared, if that's why this one stands alone
-}
-
-// A fit in a shape that's left open for its batch, or for the pooled batches.
-pub data OpenFit { scale: Scale, group: Group }
-
-// What a row has to become on a scale. It's spelled out, so that it shares no slip with the code.
-pub spec fn sample_of(row: Measurement, scale: Scale) -> Sample {
-  value = max(row.value, scale.undetected)
-  straightened = if scale.shape is :exponential { value.ln() } else { value }
-  sign = if scale.attribute is :rancidity { 1.0 } else { -1.0 }
-  Sample { temperature: row.temperature, day: row.day, staleness: sign * straightened }
-}
-
-pub spec fn samples_of(rows: [Measurement], scale: Scale) -> [Sample] {
-  rows.filter(row => row.attribute == scale.attribute).map(row => sample_of(row, scale))
-}
-
-pub spec fn batch_samples(rows: [Measurement], name: Text, scale: Scale) -> [Sample] {
-  samples_of(rows.filter(row => row.batch == name), scale)
-}
-
-// Says that the groups are fits of these rows, for this room, with every reading in just one.
-pub spec fn are_fits_of(
-  groups: [Group],
-  finding: Finding,
-  rows: [Measurement],
-  scale: Scale,
-  room: Celsius,
-) -> Bool {
-  is_for_room = every group in groups { group.fit.room == room }
-  is_for_room
-    and keeps_values(scale, rows)
-    and if finding is :alike(p_value) {
-      p_value >= 0.25 and are_pooled(groups, rows, scale)
-    } else {
-      are_apart(groups, rows, scale)
-    }
-}
-
-// Only a reading of 0 is ever replaced, and only to give it a logarithm.
-pub spec fn keeps_values(scale: Scale, rows: [Measurement]) -> Bool {
-  (scale.shape is :exponential or scale.undetected == 0.0) and every row in rows {
-    if row.attribute == scale.attribute and row.value > 0.0 { scale.undetected <= row.value }
-  }
-}
-
-// There's one group, which has each of the attribute's readings once.
-pub spec fn are_pooled(groups: [Group], rows: [Measurement], scale: Scale) -> Bool {
-  groups is [all] and all.batch is none and is_permutation(all.fit.samples, samples_of(rows, scale))
-}
-
-// The group is one batch, and has just that batch's readings of the attribute.
-pub spec fn holds_its_own(group: Group, rows: [Measurement], scale: Scale) -> Bool {
-  group.batch is some(name)
-    and group.fit.samples.size > 0
-    and identical(group.fit.samples, batch_samples(rows, name, scale))
-}
-
-// There's one group for each batch with readings of the attribute, and it has just those.
-pub spec fn are_apart(groups: [Group], rows: [Measurement], scale: Scale) -> Bool {
-  hold_their_own = every group in groups { holds_its_own(group, rows, scale) }
-  hold_their_own and groups.all_distinct(group => group.batch) and every row in rows {
-    if row.attribute == scale.attribute {
-      any group in groups { group.batch == row.batch }
-    }
-  }
-}
-
 // Returns none if the attribute has no reading above 0.
 pub fn exponential_scale(measurements: [Measurement], attribute: Attribute) -> Scale? {
   claim if result is some(scale) {
@@ -138,89 +63,68 @@ pub fn to_samples(rows: [Measurement], scale: Scale) -> List<Sample> {
   })
 }
 
-// Returns the batches that have readings of the scale's attribute.
-fn sort_into_batches(measurements: [Measurement], scale: Scale) -> List<Batch> {
-  claim every batch in result {
-    batch.samples.size > 0
-      and identical(batch.samples, batch_samples(measurements, batch.name, scale))
-  }
+// One batch's readings of one attribute.
+pub data Series { batch: Text, rows: List<Measurement> }
 
-  claim every row in measurements {
-    if row.attribute == scale.attribute {
-      any batch in result { batch.name == row.batch }
-    }
-  }
+// The readings that a shape is chosen by.
+pub data Readings {
+  attribute: Attribute,
+  batches: List<Series>,
+  logarithmic: Scale?,  // from the whole trial, so that a 0 counts as the same in every batch
+}
 
-  claim result.all_distinct(batch => batch.name)
-  claim is_permutation(result.flat_map(batch => batch.samples), samples_of(measurements, scale))
+// Leaves out the batches that have no readings of the attribute.
+pub fn sort_into_batches(measurements: [Measurement], attribute: Attribute) -> Readings {
+  claim result.attribute == attribute and result.are_sorted_from(measurements)
 
   // Grouping comes before filtering, so that every attribute has its batches in the file's order.
   groups = measurements.group_by(row => row.batch)
-  batches = groups.map((name, rows) => Batch { name, samples: to_samples(rows, scale) })
-  proof batches_add_up(measurements, groups, batches, scale)
-  proof filter_flat_map(batches, batch => batch.samples.size > 0, batch => batch.samples)
-  batches.filter(batch => batch.samples.size > 0)
-}
+  batches = groups.map((batch, rows) => Series {
+    batch,
+    rows: rows.filter(row => row.attribute == attribute),
+  })
 
-fn fit_model(measurements: [Measurement], scale: Scale, room: Celsius) -> Model {
-  proved require keeps_values(scale, measurements)
-  claim identical(result.scale, scale) and result.comparison.pools_only_if_alike()
-  claim are_fits_of(result.comparison.groups, result.comparison.finding, measurements, scale, room)
-
-  Model { scale, comparison: pooling.compare(sort_into_batches(measurements, scale), room) }
-}
-
-// Returns a model for each shape that one attribute's readings leave open: the one that fits
-// clearly better, or else both.
-pub fn plausible_models(
-  measurements: [Measurement],
-  attribute: Attribute,
-  room: Celsius,
-) -> List<Model> {
-  claim result.size == 1 or result.map(model => model.scale.shape) == [:straight, :exponential]
-  claim every model in result { model.comparison.pools_only_if_alike() }
-  claim every model in result {
-    model.scale.attribute == attribute
-      and are_fits_of(
-        model.comparison.groups, model.comparison.finding, measurements, model.scale, room,
-      )
+  proof batches_add_up(measurements, groups, batches, attribute)
+  proof filter_flat_map(batches, series => series.rows.size > 0, series => series.rows)
+  Readings {
+    attribute,
+    batches: batches.filter(series => series.rows.size > 0),
+    logarithmic: exponential_scale(measurements, attribute),
   }
-
-  straight = fit_model(measurements, Scale { attribute, shape: :straight }, room)
-  logarithmic = exponential_scale(measurements, attribute) else return [straight]
-  left_open(straight, fit_model(measurements, logarithmic, room))
 }
 
-// Says that the batches are one cohort, unless several leave just one shape open together and
-// aren't pooled in it. Then each is a cohort of its own.
-pub spec fn are_cohorts_of(
-  found: [Cohort],
-  measurements: [Measurement],
-  attribute: Attribute,
-  room: Celsius,
-) -> Bool {
-  opaque
-  if not (plausible_models(measurements, attribute, room) returns _) { return false }
-  together = plausible_models(measurements, attribute, room)
-  if together.size != 1 or together[0].comparison.groups.size <= 1 {
-    return found is [all] and identical(all.models, together)
-  }
-
-  models_by_batch(measurements, attribute, room) returns _
-    and identical(
-      found.map(cohort => cohort.models),
-      models_by_batch(measurements, attribute, room).map(own => own.models),
-    )
+fn Readings.of_batch(self, series: Series) -> Readings {
+  Readings { attribute: @attribute, batches: [series], logarithmic: @logarithmic }
 }
+
+// The fits in one shape: one for all of the batches if they're pooled, or else one for each.
+pub data Model { scale: Scale, comparison: Comparison }
+
+// Batches that take their shape together: all of the trial's, or else just one.
+pub data Cohort {
+  models: List<Model>,  // one for each shape that its readings leave open
+  split_by: Finding?,   // how the batches compared, if that's why this one stands alone
+}
+
+// A fit in a shape that's left open for its batch, or for the pooled batches.
+pub data OpenFit { scale: Scale, group: Group }
 
 pub fn cohorts(measurements: [Measurement], attribute: Attribute, room: Celsius) -> List<Cohort> {
   claim are_cohorts_of(result, measurements, attribute, room)
+  claim share_out_the_readings(result, measurements, attribute, room)
 
-  together = plausible_models(measurements, attribute, room)
+  readings = sort_into_batches(measurements, attribute)
+  together = plausible_models(readings, room)
+  prove every model in together { model.is_of_trial(measurements, attribute, room) } by {
+    has_every_reading(model, readings, measurements, room)
+  }
+
   if together is [only] and only.comparison.groups.size > 1 {
     // The other batches may have ruled out the very shape that the worst one follows.
-    return models_by_batch(measurements, attribute, room)
-      .map(own => Cohort { models: own.models, split_by: only.comparison.finding })
+    return readings.batches.map(series => Cohort {
+      models: plausible_models(readings.of_batch(series), room),
+      split_by: only.comparison.finding,
+    })
   }
 
   [Cohort { models: together, split_by: none }]
@@ -235,88 +139,43 @@ pub fn open_fits(found: [Cohort]) -> List<OpenFit> {
   }))
 }
 
-pub spec fn fits_in(found: [Cohort]) -> [OpenFit] {
-  found.flat_map(cohort => cohort.models.flat_map(model => {
-    model.comparison.groups.map(group => OpenFit { scale: model.scale, group })
-  }))
-}
-
-// One batch alone, with a model for each shape that its own readings leave open.
-pub data Alone { batch: Text, models: List<Model> }
-
-// Says that the model has one fit, for this room, of just that batch's readings of the attribute.
-pub spec fn Model.is_of_batch(
-  self,
-  name: Text,
-  rows: [Measurement],
-  attribute: Attribute,
-  room: Celsius,
-) -> Bool {
-  @scale.attribute == attribute
-    and keeps_values(@scale, rows)
-    and @comparison.groups is [own]
-    and own.batch == name
-    and own.fit.room == room
-    and holds_its_own(own, rows, @scale)
-}
-
-// Returns each batch that has readings of the attribute.
-pub fn models_by_batch(
-  measurements: [Measurement],
-  attribute: Attribute,
-  room: Celsius,
-) -> List<Alone> {
-  claim result.all_distinct(own => own.batch)
-  claim every row in measurements {
-    if row.attribute == attribute {
-      any own in result { own.batch == row.batch }
-    }
-  }
-
-  claim every own in result {
-    every model in own.models { model.is_of_batch(own.batch, measurements, attribute, room) }
-  }
-
-  // What a 0 counts as is the same in every batch.
-  logarithmic = exponential_scale(measurements, attribute)
-  batches = sort_into_batches(measurements, Scale { attribute, shape: :straight })
-  rows = measurements.group_by(row => row.batch)
-  batches.map(batch => Alone {
-    batch: batch.name,
-    models: own_models(batch.name, rows[batch.name], attribute, logarithmic, room),
-  })
-}
-
-fn own_models(
-  name: Text,
-  rows: [Measurement],
-  attribute: Attribute,
-  logarithmic: Scale?,
-  room: Celsius,
-) -> List<Model> {
+// Returns a model for each shape that the readings leave open: the one that fits clearly better, or
+// else both. Readings that are all 0 are straight.
+pub fn plausible_models(readings: Readings, room: Celsius) -> List<Model> {
+  claim result.size == 1
+    or (result is [first, second]
+      and first.scale.shape is :straight
+      and readings.logarithmic is some(scale)
+      and identical(second.scale, scale))
+  claim every model in result { model.comparison.pools_only_if_alike() }
   claim every model in result {
-    (identical(model.scale, Scale { attribute, shape: :straight })
-        or (logarithmic is some(scale) and identical(model.scale, scale)))
-      and model.comparison.groups is [own]
-      and own.batch == name
-      and own.fit.room == room
-      and identical(own.fit.samples, samples_of(rows, model.scale))
+    readings.has_scale(model.scale) and model.has_series(readings.batches, room)
   }
 
-  straight = fit_alone(name, rows, Scale { attribute, shape: :straight }, room)
-  scale = logarithmic else return [straight]
-  if exponential_scale(rows, attribute) is none { return [straight] }
-  left_open(straight, fit_alone(name, rows, scale, room))
-}
+  straight =
+    fit_model(readings.batches, Scale { attribute: readings.attribute, shape: :straight }, room)
+  logarithmic = readings.logarithmic else return [straight]
+  if readings.batches.all(series => series.rows.all(row => row.value == 0.0)) { return [straight] }
 
-fn fit_alone(name: Text, rows: [Measurement], scale: Scale, room: Celsius) -> Model {
-  Model { scale, comparison: pooling.alone(Batch { name, samples: to_samples(rows, scale) }, room) }
-}
-
-fn left_open(take straight: Model, take exponential: Model) -> List<Model> {
+  exponential = fit_model(readings.batches, logarithmic, room)
   if straight.rules_out(exponential) { return [straight] }
   if exponential.rules_out(straight) { return [exponential] }
   [straight, exponential]
+}
+
+fn fit_model(batches: [Series], scale: Scale, room: Celsius) -> Model {
+  claim identical(result.scale, scale) and result.comparison.pools_only_if_alike()
+  claim result.has_series(batches, room)
+
+  scaled =
+    batches.map(series => Batch { name: series.batch, samples: to_samples(series.rows, scale) })
+  proof flat_map_same(
+    scaled,
+    batch => batch.samples,
+    batches,
+    series => samples_of(series.rows, scale),
+  )
+  Model { scale, comparison: pooling.compare(scaled, room) }
 }
 
 // Returns whether this model's curves are clearly closer to the readings than the rival's, even on

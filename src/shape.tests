@@ -1,8 +1,12 @@
 import random
 import ./ovens { Recipe }
 
+fn models(readings: [Measurement]) -> List<Model> {
+  plausible_models(sort_into_batches(readings, readings[0].attribute), 25)
+}
+
 fn shapes(readings: [Measurement]) -> List<Shape> {
-  plausible_models(readings, readings[0].attribute, 25).map(model => model.scale.shape)
+  models(readings).map(model => model.scale.shape)
 }
 
 test "a clear change gets its own shape, rising or falling, in any unit" {
@@ -51,15 +55,16 @@ test "a reading of zero counts as half of that attribute's least reading, in any
     + Recipe { start: 0.001 }.readings(:crunch)
   readings[0].value = 0.0
   readings[15].value = 0.1
-  [model] = plausible_models(readings, :rancidity, 25) else panic("the shape is clear")
+  [model] = models(readings) else panic("the shape is clear")
   expect model.comparison.batch_fits[0].samples[0].staleness == 0.05.ln()
 
-  [own] = models_by_batch(readings, :rancidity, 25)[0].models else panic("so is the first batch's")
+  both = sort_into_batches(readings, :rancidity)
+  [own] = plausible_models(both.of_batch(both.batches[0]), 25) else panic("so is the first batch's")
   expect own.comparison.batch_fits == model.comparison.batch_fits[..1]
 }
 
 test "a shape is ruled out from p = 0.05, by a printed table of Student's t" {
-  model = plausible_models(Recipe { noise: 0.1 }.readings(:rancidity), :rancidity, 25)[0]
+  model = models(Recipe { noise: 0.1 }.readings(:rancidity))[0]
 
   // The rival is the same model with more scatter. There are 12 degrees of freedom, so t is 2.179.
   t = each(2.17, 2.19)

@@ -58,13 +58,17 @@ test "a limit that's never reached in the room can set the date" {
   expect life.days == 5 and life.limiting.attribute == :vitamin
 }
 
+fn models_of(rows: [Measurement], attribute: Attribute) -> List<shape.Model> {
+  shape.plausible_models(shape.sort_into_batches(rows, attribute), 25)
+}
+
 // Returns the shortest cautious life in each open shape, from fits that are made afresh. Batches
 // that aren't pooled in the only open shape are each taken alone.
 fn lives_by_shape(rows: [Measurement], attribute: Attribute, limit: F64, legs: [Leg]) -> List<F64> {
-  var models = shape.plausible_models(rows, attribute, 25)
+  var models = models_of(rows, attribute)
   if models.size == 1 and models[0].comparison.finding is not :alike(_) {
     batches = rows.filter(row => row.attribute == attribute).group_by(row => row.batch).values()
-    models = batches.flat_map(own => shape.plausible_models(own, attribute, 25))
+    models = batches.flat_map(own => models_of(own, attribute))
   }
 
   models.map(model => {
@@ -215,7 +219,7 @@ test "batches that aren't pooled last no longer than any of them would alone" {
   for _ in 0..150 {
     batches = List.filled_by(2 + rng.below(3), at => any_batch("{at}", edit rng))
     together = batches.flat_map(rows => rows)
-    models = shape.plausible_models(together, :rancidity, 25)
+    models = models_of(together, :rancidity)
     if models.any(model => model.comparison.finding is :alike(_)) { continue }
 
     alone = batches.filter_map(rows => dates(rows))
