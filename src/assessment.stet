@@ -1,6 +1,6 @@
 // Works out how long one attribute stays within its limit.
 
-part specs/assessment
+part specs/assessment, proofs/assessment
 
 import ./arrhenius
 import ./line
@@ -83,13 +83,17 @@ pub fn assess(
 
   cohorts = shape.cohorts(measurements, attribute, room)
   outlooks = cohorts.map(cohort => safest_outlook(cohort, limit))
-  Assessment {
+  found = Assessment {
     attribute,
     limit,
     open_fits: shape.open_fits(cohorts),
     finding: outlooks[0].finding,  // one comparison of the batches is behind every cohort
     lives: outlooks.flat_map(outlook => outlook.lives),
   }
+
+  proof joining_counts_each_reading_once(found, cohorts, outlooks, measurements, room)
+  proof joining_keeps_the_bounds(found, cohorts, outlooks)
+  found
 }
 
 pub fn Assessment.worst(self) -> read Life {
@@ -103,11 +107,18 @@ pub fn Assessment.worst(self) -> read Life {
 data Outlook { finding: Finding, lives: List<Life> }
 
 fn Outlook.days(self) -> Days {
+  claim every life in @lives { result <= life.cautious }
+  claim any life in @lives { life.cautious == result }
+
   @lives.map(life => life.cautious).min() else panic("a model has a fit")
 }
 
 // Shapes that can't be told apart in the trial may still part ways far beyond it.
 fn safest_outlook(cohort: Cohort, limit: Limit) -> Outlook {
+  claim if succeeds {
+    result.takes_one_shape_of(cohort) and result.is_cautious_for(cohort, limit)
+  }
+
   is_shape_clear = cohort.models.size == 1
   outlooks = cohort.models.map(model => Outlook {
     finding: cohort.split_by else model.comparison.finding,

@@ -137,3 +137,27 @@ spec fn lasts_at_least(days: F64, fit: arrhenius.Fit, scale: Scale, limit: Limit
 pub spec fn every_fit_lasts(fits: [OpenFit], limit: Limit, days: F64) -> Bool {
   every open in fits { lasts_at_least(days, open.group.fit, open.scale, limit) }
 }
+
+// Says that the lives are those of one open shape's fits, with no batch left out.
+spec fn Outlook.takes_one_shape_of(self, cohort: Cohort) -> Bool {
+  any model in cohort.models {
+    identical(@finding, cohort.split_by else model.comparison.finding)
+      and identical(@lives.map(life => life.group), model.comparison.groups)
+      and every life in @lives { identical(life.scale, model.scale) }
+  }
+}
+
+// Says that the lives passed the checks, and that no fit in any open shape ends before all of them.
+spec fn Outlook.is_cautious_for(self, cohort: Cohort, limit: Limit) -> Bool {
+  are_checked = every life in @lives {
+    is_checked_life(life.cautious, life.group.fit, life.scale, limit)
+  }
+
+  are_checked and any life in @lives {
+    every model in cohort.models {
+      every group in model.comparison.groups {
+        lasts_at_least(life.cautious, group.fit, model.scale, limit)
+      }
+    }
+  }
+}

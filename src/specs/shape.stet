@@ -203,8 +203,10 @@ pub spec fn share_out_the_readings(
   }
 }
 
-pub spec fn fits_in(found: [Cohort]) -> [OpenFit] {
-  found.flat_map(cohort => cohort.models.flat_map(model => {
+pub spec fn fits_of(cohort: Cohort) -> [OpenFit] {
+  cohort.models.flat_map(model => {
     model.comparison.groups.map(group => OpenFit { scale: model.scale, group })
-  }))
+  })
 }
+
+pub spec fn fits_in(found: [Cohort]) -> [OpenFit] { found.flat_map(cohort => fits_of(cohort)) }
