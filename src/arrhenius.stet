@@ -7,30 +7,21 @@
 // is a straight line. So only the energy has to be searched for.
 
 import math
-import ./free_rates
 import ./journey { Leg }
 import ./line { Line, Point }
 import ./search
 import ./significance { Scatter }
-import ./trial { Amount, Celsius, Degrees }
+import ./trial { Amount, Celsius }
 
 const gas_constant = 0.008314462618  // kJ/(mol K)
 
 // Activation energies are in kJ/mol, and reactions in food are well below this one. Holding a fit
-// to it overstates the rate in a cooler room, but skews the start too (see NOTES.md).
+// to it overstates the rate in a cooler room. That isn't always safe, since it skews the fitted
+// start too, which can make the life too long.
 pub const max_energy = 300.0
 
 // The chance that the true shelf life is shorter than the cautious one.
 const risk = 0.05
-
-// This is strict, so that the noise in a stable attribute seldom costs a trial its date.
-const refusal_level = 0.001
-
-// Boxes that were kept up to this much warmer than the room can still refute a fit.
-const near_room: Degrees = 5
-
-// Boxes that share an oven may each be listed at a measured temperature, this far apart.
-const oven_width: Degrees = 1
 
 // A measurement on a scale where aging is a straight rise.
 pub data Sample { temperature: Celsius, day: Amount, staleness: F64 }
@@ -48,20 +39,6 @@ pub fn storage_temperatures(samples: [Sample]) -> List<Celsius> {
   Set.of(samples.filter(sample => sample.day > 0.0).map(sample => sample.temperature))
     .keys()
     .sorted()
-}
-
-// Returns the samples as the cross-checks see them, with each stored one at its oven's temperature.
-// An oven starts at the coolest temperature that's left, and is known by its warmest.
-fn by_oven(samples: [Sample]) -> List<Sample> {
-  temperatures = storage_temperatures(samples)
-  var ovens = Map<Celsius, Celsius>(), first = 0
-  while first < temperatures.size {
-    end = temperatures.partition_point(listed => listed <= temperatures[first] + oven_width)
-    for listed in temperatures[first..end] { ovens[listed] = temperatures[end - 1] }
-    first = end
-  }
-
-  samples.map(s => if s.day > 0.0 { Sample { ..s, temperature: ovens[s.temperature] } } else { s })
 }
 
 fn kelvins(temperature: Celsius) -> F64 { F64(temperature) + 273.15 }
@@ -109,7 +86,7 @@ pub type Fit {
   pub readonly scatter: Scatter,
 }
 
-// Assumes that heat doesn't slow staling. Otherwise an attribute that doesn't change in any oven
+// Assumes that heat doesn't slow staling. Otherwise an attribute that doesn't change in the heat
 // could be changing at any speed in the room.
 pub fn fit(samples: [Sample], room: Celsius) -> Fit {
   require samples.size > 0
@@ -120,6 +97,12 @@ pub fn fit(samples: [Sample], room: Celsius) -> Fit {
   best = line_for(samples, room, energy)
   scatter = Scatter { squares: best.squares, freedom: samples.size - parameter_count(samples) }
   Fit { samples, room, energy, line: best, scatter }
+}
+
+// Returns the best line on the opposite assumption, that heat doesn't speed staling.
+pub fn inverted_line(samples: [Sample], room: Celsius) -> Line {
+  energy = search.lowest(-max_energy, 0.0, tried => line_for(samples, room, tried).squares)
+  line_for(samples, room, energy)
 }
 
 // Returns the rise per day that the Arrhenius equation gives.
@@ -220,36 +203,4 @@ fn Fit.soonest_days(self, energy: F64, limit: F64, tolerated: F64, legs: [Leg]) 
   })
 
   tried.first_day_at(limit, tolerated - tried.squares, day => age_on(day, spells))
-}
-
-// Returns whether the samples clearly stale more slowly in the heat, against what `fit` assumes.
-// The room could then be worse than any oven.
-pub fn Fit.is_slowed_by_heat(self) -> Bool {
-  require @scatter.freedom > 0
-
-  samples = by_oven(@samples)
-  if free_rates.fit(samples) is some(free) and free.is_slowed_by_heat(refusal_level) { return true }
-
-  // A steady fall over all of the ovens may be clear, though no two of them are clearly apart.
-  unslowed = if samples == @samples { @scatter } else { fit(samples, @room).scatter }
-  energy = search.lowest(-max_energy, 0.0, tried => line_for(samples, @room, tried).squares)
-  inverted = line_for(samples, @room, energy)
-  scatter = Scatter { squares: inverted.squares, freedom: unslowed.freedom }
-  inverted.slope > 0.0 and unslowed.squares > significance.tolerated_squares(scatter, refusal_level)
-}
-
-// Returns the warmest oven, near the room's temperature or below it, whose boxes clearly reach
-// `limit` too soon for a cautious life of `days` in the room. The fit can miss that, since the
-// hottest oven weighs most in it.
-pub fn Fit.refuted_at(self, limit: F64, days: F64) -> Celsius? {
-  require @scatter.freedom > 0
-  claim if result is some(stored) { stored - @room <= 5 }
-
-  if days == 0.0 { return none }
-  free = try free_rates.fit(by_oven(@samples))
-  free.past_limit_at(limit, stored => {
-    // Warmer boxes do stale sooner, so they're held to the life at their own temperature.
-    life = if stored <= @room { days } else { fit(@samples, stored).cautious_days(limit) }
-    min(life, line.horizon)
-  }, @room + near_room, refusal_level)
 }

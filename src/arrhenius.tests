@@ -35,13 +35,6 @@ test "a temperature that was only measured on day 0 doesn't count" {
   expect storage_temperatures(samples) == [35, 45]
 }
 
-test "an oven spans 1 °C from its coolest box, and day 0 doesn't count" {
-  stored = Recipe { temperatures: [36.01, 35, 200, 36, 35.5, 37.01, 37.02, 199], days: [7.0] }
-  fresh = Recipe { temperatures: [34.5, 36.5], days: [0.0] }
-  expect by_oven(stored.samples() + fresh.samples()).map(s => s.temperature)
-    == [37.01, 36, 200, 36, 36, 37.01, 37.02, 200, 34.5, 36.5]
-}
-
 test "thin data pins down fewer parameters" {
   expect parameter_count(Recipe {}.samples()) == 3
   expect parameter_count(Recipe { temperatures: [35, 45] }.samples()) == 3
@@ -97,55 +90,6 @@ test "an attribute that doesn't change gets no credit for the heat" {
   days = fit(samples, 25).cautious_days(2.0)
   expect 56.0 < days < line.horizon
   expect days.is_near(fit(samples, 5).cautious_days(2.0), 1e-6)
-}
-
-test "only clear staling counts as slowed by heat" {
-  expect fit(Recipe { energy: -40.0, noise: 0.01 }.samples(), 25).is_slowed_by_heat()
-  expect not fit(Recipe { energy: -40.0, rate: -0.01 }.samples(), 25).is_slowed_by_heat()
-  expect not fit(Recipe { energy: 0.0 }.samples(), 25).is_slowed_by_heat()
-  expect not fit(Recipe { noise: 0.1 }.samples(), 25).is_slowed_by_heat()
-  for seed in 0..50 {
-    stable = Recipe { rate: 0.0, noise: 0.1, seed: u64(seed) }
-    expect not fit(stable.samples(), 25).is_slowed_by_heat()
-  }
-}
-
-test "whatever each oven's rate, heat slows staling just if a warmer oven has less of it" {
-  set_time_limit(120s)
-  temperatures: [Celsius] = [5, 35, 45, 55]
-  rates = temperatures.map(_ => each(-0.08, 0.0, 0.03, 0.1))
-  noise = each(0.0, 0.05)
-  var samples = List<Sample>(), is_slowed = false
-  for at, rate in rates {
-    oven = Recipe { rate, noise, energy: 0.0, temperatures: [temperatures[at]], seed: u64(at) }
-    samples += oven.samples()
-    if rates[..at].any(cooler => cooler > max(rate, 0.0)) { is_slowed = true }
-  }
-
-  expect fit(samples, 25).is_slowed_by_heat() == is_slowed
-}
-
-// Returns samples that stale more slowly in the heat, by `t` standard errors. They come in pairs on
-// either side of their true curve, so that curve fits them best, and its scatter is known exactly.
-fn slowed_by(t: F64, pairs_per_oven: Int, energy: F64) -> List<Sample> {
-  days = List.filled_by(pairs_per_oven, week => Amount(7.0 * F64(week)))
-  exact = Recipe { energy, days }.samples()
-
-  // The best that `fit` can do is to ignore the temperature, which adds this to the squares.
-  misfit = 2.0 * Line.fit(exact.map(s => Point { x: s.day, y: s.staleness })).squares
-  count = 2.0 * F64(exact.size)
-  offset = (misfit * (count - 3.0) / count).sqrt() / t
-  exact.flat_map(s => [-offset, offset].map(by => Sample { ..s, staleness: s.staleness + by }))
-}
-
-test "slowing counts from p = 0.001 by a printed table of Student's t, in a trial of any size" {
-  // These have 9, 15, 21, 27, 57 and 999 degrees of freedom.
-  (pairs_per_oven, t) =
-    each((2, 4.781), (3, 4.073), (4, 3.819), (5, 3.690), (10, 3.470), (167, 3.300))
-  room: Celsius = each(5, 25, 45)
-  energy = each(-5.0, -40.0, -150.0)
-  expect fit(slowed_by(t + 0.002, pairs_per_oven, energy), room).is_slowed_by_heat()
-  expect not fit(slowed_by(t - 0.002, pairs_per_oven, energy), room).is_slowed_by_heat()
 }
 
 test "any samples give a cautious life from zero to the likeliest" (

@@ -3,6 +3,7 @@
 part specs/assessment, proofs/assessment
 
 import ./arrhenius
+import ./cross_checks
 import ./line
 import ./pooling { Finding, Group }
 import ./shape { Cohort, Model, OpenFit, Scale }
@@ -141,7 +142,7 @@ fn life_of(group: Group, scale: Scale, limit: Limit, is_shape_clear: Bool) -> Li
 
   stale = scale.staleness(limit)
   cautious = group.fit.cautious_days(stale)
-  if group.fit.refuted_at(stale, cautious) is some(stored) {
+  if cross_checks.refuted_at(group.fit, stale, cautious) is some(stored) {
     fail Refusal { attribute, batch: group.batch, reason: :refuted_at(stored) }
   }
 
@@ -155,7 +156,7 @@ fn objection(fit: arrhenius.Fit) -> Reason? {
   temperatures = arrhenius.storage_temperatures(fit.samples).size
   if temperatures < min_temperatures { return :too_few_temperatures(temperatures) }
   if fit.scatter.freedom <= 0 { return :too_few_measurements }
-  if fit.is_slowed_by_heat() { :slowed_by_heat } else { none }
+  if cross_checks.is_slowed_by_heat(fit) { :slowed_by_heat } else { none }
 }
 
 fn storage_temperatures(measurements: [Measurement], attribute: Attribute) -> List<Celsius> {

@@ -146,87 +146,6 @@ test "a fourth measurement is enough" {
   expect 299.0 < found.worst().cautious <= 300.0
 }
 
-test "staling that heat slows isn't extrapolated" {
-  expect assessed(batch("A", Recipe { ..usual, rate: 0.1, energy: -40.0 })) fails Refusal {
-    reason: :slowed_by_heat,
-    ..,
-  }
-}
-
-test "an oven that dries the cereal doesn't hide the crunch that's lost in a cooler one" {
-  // In the room, crunch falls to its limit on day 50.
-  room = Recipe { start: 9.0, rate: -0.06, energy: 0.0, noise: 0.05, temperatures: [25] }
-  readings = room.readings(:crunch)
-    + Recipe { ..room, rate: -0.01, temperatures: [35] }.readings(:crunch)
-    + Recipe { ..room, rate: 0.07, temperatures: [45] }.readings(:crunch)
-  expect assess(readings, :crunch, 6.0, 25) fails Refusal { reason: :slowed_by_heat, .. }
-}
-
-test "slowing withholds the date for any attribute, shape and number of pooled batches" {
-  attribute = each(Attribute.all)
-  change = each(shape.Shape.all)
-  batches = each(1, 2, 20)
-  rate = if attribute.rises_with_age { 0.05 } else { -0.05 }
-  slowed = Recipe { start: 5.0, rate, energy: -40.0, noise: 0.02 }
-  readings =
-    List.filled_by(batches, at => slowed.readings(attribute, change, "{at}")).flat_map(rows => rows)
-  expect assess(readings, attribute, 4.0, 25) fails Refusal { reason: :slowed_by_heat, .. }
-}
-
-test "one batch that heat slows withholds the date, wherever it comes and however slow it is" {
-  good = batch("A", usual) + batch("C", usual)
-  slowed = batch("B", Recipe { rate: each(0.002, 0.1), energy: -40.0, noise: 0.001 })
-  expect assessed(each(good + slowed, slowed + good)) fails Refusal {
-    attribute: :rancidity,
-    batch: some("B"),
-    reason: :slowed_by_heat,
-  }
-}
-
-// One reaction makes the cereal rancid in the room, and another takes over in the heat.
-fn with_two_reactions(slow: Recipe, hot_energy: F64) -> List<Measurement> {
-  hot = Recipe { ..slow, start: 0.0, rate: 0.0005, energy: hot_energy, noise: 0.0 }
-  var readings = batch("A", slow)
-  for at, sample in hot.samples() { readings[at].value += sample.staleness }
-  readings
-}
-
-const half_year = Recipe {
-  ..usual,
-  rate: 0.02,
-  energy: 20.0,
-  temperatures: [25, 35, 45, 55],
-  days: [0.0, 30.0, 60.0, 90.0, 120.0, 150.0, 180.0],
-}
-
-test "the date doesn't outlast boxes that were seen to go rancid in the room" {
-  // They pass the limit on day 146.
-  expect assessed(with_two_reactions(half_year, 170.0)) fails Refusal {
-    reason: :refuted_at(25),
-    ..,
-  }
-}
-
-test "whatever heat does, no date is well past the life of boxes in the room or a cooler store" {
-  set_time_limit(120s)
-  room: Celsius = each(25, 27)
-  (rate, energy, hot_energy) =
-    (each(0.01, 0.02), each(0.0, 20.0, 50.0, 80.0), each(80.0, 130.0, 170.0))
-
-  // With this little noise, a date that's a fifth too late is clearly so, even after 56 days.
-  slow = Recipe { ..half_year, rate, energy, noise: 0.02, days: each(half_year.days, usual.days) }
-
-  // A frozen control mustn't take the place of the boxes in the room.
-  frozen = with_two_reactions(Recipe { ..slow, temperatures: [-18], seed: 2 }, hot_energy)
-  readings = with_two_reactions(slow, hot_energy) + frozen.first_items(each(0, frozen.size))
-  found = assess(readings, :rancidity, 4.0, room) catch _ {
-    expect energy != hot_energy  // With one energy, the Arrhenius equation holds.
-    return
-  }
-
-  expect found.worst().cautious < 1.2 * 3.0 / (rate + 0.0005)
-}
-
 test "when both shapes fit, the one that reaches the limit sooner is used" {
   slight = Recipe { start: 100.0, rate: 0.005, noise: 1.0 }
   rising = assessed(batch("A", slight), 150.0).worst()
@@ -265,7 +184,7 @@ test "an exponential loss reaches half its start after its half-life" {
 }
 
 test "a cereal that starts past its limit has no life" {
-  expect assessed(batch("A", each(usual, half_year)), 0.5).worst().cautious == 0.0
+  expect assessed(batch("A", usual), 0.5).worst().cautious == 0.0
 }
 
 test "with shape and pooling to choose too, the life is seldom too long" {

@@ -1,79 +1,213 @@
-// Compares the cross-checks with a slow model of their rules in README.md.
-//
-// For boxes in the room, the code works out standard errors. The model forces an oven's line to
-// reach the limit just as the life is up, and asks whether that fits significantly worse.
-
 import random
-import ./arrhenius { Fit, Sample }
-import ./journey { Leg }
+import ./assessment { Assessment, Refusal, assess }
+import ./line { Line, Point }
 import ./ovens { Recipe }
-import ./significance { Scatter }
-import ./trial { Amount, Celsius }
-
-const limit = 4.0
-
-data Oven { temperature: Celsius, boxes: List<Sample> }
-
-fn ovens_of(samples: [Sample]) -> List<Oven> {
-  stored = samples.filter(s => s.day > 0.0)
-  coolest = stored.map(s => s.temperature).min() else return []
-  boxes = stored.filter(s => s.temperature - coolest <= 1)
-  temperature = boxes.map(s => s.temperature).max() else panic("the coolest box is among them")
-  [Oven { temperature, boxes }] + ovens_of(stored.filter(s => s.temperature > temperature))
-}
-
-fn Oven.rate_from(self, start: F64) -> F64 {
-  @boxes.sum(s => s.day * (s.staleness - start)) / @boxes.sum(s => s.day * s.day)
-}
-
-fn misfit(boxes: [Sample], start: F64, rate: F64) -> F64 {
-  boxes.sum(s => (s.staleness - start - rate * s.day).powi(2))
-}
-
-fn vertex(parabola: fn(F64) -> F64) -> F64 {
-  (parabola(-1.0) - parabola(1.0)) / (2.0 * (parabola(-1.0) - 2.0 * parabola(0.0) + parabola(1.0)))
-}
-
-// Returns the p-value for `oven` being past the limit on `day`, by one start for it, the fresh
-// boxes and the `others`, and the scatter of all of those.
-fn p_past_limit(oven: Oven, day: F64, fresh: [Sample], others: [Oven]) -> F64 {
-  start = vertex(tried => squares(oven, oven.rate_from(tried), tried, fresh, others))
-  if start + oven.rate_from(start) * day <= limit { return 1.0 }
-
-  forced = vertex(tried => squares(oven, (limit - tried) / day, tried, fresh, others))
-  freedom = fresh.size + oven.boxes.size + others.sum(other => other.boxes.size - 1) - 2
-  if freedom <= 0 { return 1.0 }
-  significance.p_value(
-    Scatter {
-      squares: squares(oven, (limit - forced) / day, forced, fresh, others),
-      freedom: freedom + 1,
-    },
-    Scatter { squares: squares(oven, oven.rate_from(start), start, fresh, others), freedom },
-  )
-}
-
-fn squares(oven: Oven, rate: F64, start: F64, fresh: [Sample], others: [Oven]) -> F64 {
-  misfit(oven.boxes + fresh, start, rate)
-    + others.sum(other => misfit(other.boxes, start, other.rate_from(start)))
-}
-
-// Returns the warmest oven that contradicts the fit.
-fn contradicted_at(found: Fit) -> Celsius? {
-  fresh = found.samples.filter(s => s.day == 0.0)
-  ovens = ovens_of(found.samples)
-  covered = ovens.filter(oven => oven.temperature - found.room <= 5)
-  level = 0.001 / F64(covered.size)
-  covered.last_where(oven => {
-    // A box that's kept warmer than the room is on a journey that doesn't end.
-    stay = [Leg { days: 3650, temperature: oven.temperature }; 11]
-    day = min(found.cautious_days(limit, stay), 36_525.0)
-    others = ovens.filter(other => other.temperature != oven.temperature)
-    fails_alone = fresh.size + oven.boxes.size >= 5 and p_past_limit(oven, day, fresh, []) < level
-    day > 0.0 and (fails_alone or p_past_limit(oven, day, fresh, others) < level)
-  })?.temperature
-}
+import ./shape
+import ./testing/slow_cross_checks { contradicted_at, ovens_of }
+import ./trial { Amount, Attribute, Measurement }
 
 fn one_of<T: Copy>(edit rng: random.Rng, choices: [T]) -> T { choices[rng.below(choices.size)] }
+
+// Rancidity reaches 4 after 300 days in the room.
+const usual = Recipe { noise: 0.05 }
+
+fn assessed(readings: [Measurement]) -> Assessment { assess(readings, :rancidity, 4.0, 25) }
+
+fn is_slowed(samples: [Sample], room: Celsius = 25) -> Bool {
+  is_slowed_by_heat(arrhenius.fit(samples, room))
+}
+
+// --- Ovens, and a rate for each ---
+
+test "an oven spans 1 °C from its coolest box, and day 0 doesn't count" {
+  stored = Recipe { temperatures: [36.01, 35, 200, 36, 35.5, 37.01, 37.02, 199], days: [7.0] }
+  fresh = Recipe { temperatures: [34.5, 36.5], days: [0.0] }
+  expect by_oven(stored.samples() + fresh.samples()).map(s => s.temperature)
+    == [37.01, 36, 200, 36, 36, 37.01, 37.02, 200, 34.5, 36.5]
+}
+
+// Two samples on either side of `staleness`, which add 0.12 to the squares.
+fn pair(temperature: Celsius, day: Amount, staleness: F64) -> List<Sample> {
+  [-1.0, 1.0].map(side => Sample { temperature, day, staleness: staleness + side * 0.06.sqrt() })
+}
+
+// These ten samples leave 6 degrees of freedom, and a variance of 0.1.
+fn with_rates(cool: F64, warm: F64) -> List<Sample> {
+  pair(25, 0.0, 1.0)
+    + pair(45, 0.0, 1.0)
+    + pair(55, 10.0, 99.0)
+    + pair(45, 10.0, 1.0 + 10.0 * warm)
+    + pair(35, 40.0, 1.0 + 40.0 * cool)
+}
+
+fn fitted(samples: [Sample]) -> FreeRates {
+  free_rates(samples) else panic("there are enough samples")
+}
+
+test "the start needs day 0 or two days in one oven, and the scatter needs a sample to spare" {
+  expect free_rates(pair(35, 7.0, 1.0) + pair(45, 21.0, 2.0)) is none
+  expect fitted(pair(35, 7.0, 1.0) + pair(35, 21.0, 2.0)).start.is_near(0.5, 1e-12)
+  expect free_rates(pair(35, 0.0, 1.0)[..1] + pair(35, 7.0, 2.0)[..1]) is none
+}
+
+// --- Staling that heat slows ---
+
+test "slowing counts from p = 0.001 for each of three pairs, by a printed table of Student's t" {
+  t = each(5.95, 5.97)
+  gap = t * (0.1 * (0.5 / 1600.0 + 0.5 / 100.0 + 0.25 * 0.075.powi(2))).sqrt()
+  expect fitted(with_rates(1.0, 1.0 - gap)).is_slowed_by_heat(0.003) == (t > 5.959)
+
+  // The cooler oven's staling has to be as clear.
+  rate = t * (0.1 * 0.75).sqrt() / 40.0
+  expect fitted(with_rates(rate, -1.0)).is_slowed_by_heat(0.003) == (t > 5.959)
+}
+
+test "only clear staling counts as slowed by heat" {
+  expect is_slowed(Recipe { energy: -40.0, noise: 0.01 }.samples())
+  expect not is_slowed(Recipe { energy: -40.0, rate: -0.01 }.samples())
+  expect not is_slowed(Recipe { energy: 0.0 }.samples())
+  expect not is_slowed(Recipe { noise: 0.1 }.samples())
+  for seed in 0..50 {
+    stable = Recipe { rate: 0.0, noise: 0.1, seed: u64(seed) }
+    expect not is_slowed(stable.samples())
+  }
+}
+
+test "whatever each oven's rate, heat slows staling just if a warmer oven has less of it" {
+  set_time_limit(120s)
+  temperatures: [Celsius] = [5, 35, 45, 55]
+  rates = temperatures.map(_ => each(-0.08, 0.0, 0.03, 0.1))
+  noise = each(0.0, 0.05)
+  var samples = List<Sample>(), is_expected = false
+  for at, rate in rates {
+    oven = Recipe { rate, noise, energy: 0.0, temperatures: [temperatures[at]], seed: u64(at) }
+    samples += oven.samples()
+    if rates[..at].any(cooler => cooler > max(rate, 0.0)) { is_expected = true }
+  }
+
+  expect is_slowed(samples) == is_expected
+}
+
+// Returns samples that stale more slowly in the heat, by `t` standard errors. They come in pairs on
+// either side of their true curve, so that curve fits them best, and its scatter is known exactly.
+fn slowed_by(t: F64, pairs_per_oven: Int, energy: F64) -> List<Sample> {
+  days = List.filled_by(pairs_per_oven, week => Amount(7.0 * F64(week)))
+  exact = Recipe { energy, days }.samples()
+
+  // The best that `arrhenius.fit` can do is to ignore the temperature, which adds this to the
+  // squares.
+  misfit = 2.0 * Line.fit(exact.map(s => Point { x: s.day, y: s.staleness })).squares
+  count = 2.0 * F64(exact.size)
+  offset = (misfit * (count - 3.0) / count).sqrt() / t
+  exact.flat_map(s => [-offset, offset].map(by => Sample { ..s, staleness: s.staleness + by }))
+}
+
+test "slowing counts from p = 0.001 by a printed table of Student's t, in a trial of any size" {
+  // These have 9, 15, 21, 27, 57 and 999 degrees of freedom.
+  (pairs_per_oven, t) =
+    each((2, 4.781), (3, 4.073), (4, 3.819), (5, 3.690), (10, 3.470), (167, 3.300))
+  room: Celsius = each(5, 25, 45)
+  energy = each(-5.0, -40.0, -150.0)
+  expect is_slowed(slowed_by(t + 0.002, pairs_per_oven, energy), room)
+  expect not is_slowed(slowed_by(t - 0.002, pairs_per_oven, energy), room)
+}
+
+test "heat slows staling just as it would with each oven's boxes listed at its warmest" {
+  set_time_limit(120s)
+  var rng = random.new(1), slowed = 0
+  for _ in 0..500 {
+    recipe = Recipe {
+      energy: one_of(edit rng, [-40.0, -10.0, 0.0, 80.0]),
+      rate: 0.05,
+      noise: one_of(edit rng, [0.001, 0.05, 0.3]),
+      seed: u64(rng.below(1_000_000)),
+      temperatures: one_of<List<Celsius>>(edit rng, [[35, 45, 55], [35, 36, 37], [35, 35.2, 35.4]]),
+    }
+
+    offsets: [Celsius] = [0, 0.01, 0.5, 1, 1.01]
+    samples = recipe.samples()
+      .map(s => Sample { ..s, temperature: s.temperature - one_of(edit rng, offsets) })
+    at_warmest = samples.filter(s => s.day == 0.0)
+      + ovens_of(samples)
+        .flat_map(oven => oven.boxes.map(s => Sample { ..s, temperature: oven.temperature }))
+
+    // Two ovens whose warmest boxes are within 1 °C would become one if they were listed that way.
+    if ovens_of(at_warmest).size < ovens_of(samples).size { continue }
+    expected = is_slowed(at_warmest)
+    expect is_slowed(samples) == expected
+    if expected { slowed += 1 }
+  }
+
+  expect 25 < slowed < 250
+}
+
+test "staling that heat slows isn't extrapolated" {
+  expect assessed(Recipe { ..usual, rate: 0.1, energy: -40.0 }.readings(:rancidity)) fails Refusal {
+    reason: :slowed_by_heat,
+    ..,
+  }
+}
+
+test "an oven that dries the cereal doesn't hide the crunch that's lost in a cooler one" {
+  // In the room, crunch falls to its limit on day 50.
+  room = Recipe { start: 9.0, rate: -0.06, energy: 0.0, noise: 0.05, temperatures: [25] }
+  readings = room.readings(:crunch)
+    + Recipe { ..room, rate: -0.01, temperatures: [35] }.readings(:crunch)
+    + Recipe { ..room, rate: 0.07, temperatures: [45] }.readings(:crunch)
+  expect assess(readings, :crunch, 6.0, 25) fails Refusal { reason: :slowed_by_heat, .. }
+}
+
+test "slowing withholds the date for any attribute, shape and number of pooled batches" {
+  attribute = each(Attribute.all)
+  change = each(shape.Shape.all)
+  batches = each(1, 2, 20)
+  rate = if attribute.rises_with_age { 0.05 } else { -0.05 }
+  slowed = Recipe { start: 5.0, rate, energy: -40.0, noise: 0.02 }
+  readings =
+    List.filled_by(batches, at => slowed.readings(attribute, change, "{at}")).flat_map(rows => rows)
+  expect assess(readings, attribute, 4.0, 25) fails Refusal { reason: :slowed_by_heat, .. }
+}
+
+test "one batch that heat slows withholds the date, wherever it comes and however slow it is" {
+  good = usual.readings(:rancidity) + usual.readings(:rancidity, batch: "C")
+  slowed =
+    Recipe { rate: each(0.002, 0.1), energy: -40.0, noise: 0.001 }.readings(:rancidity, batch: "B")
+  expect assessed(each(good + slowed, slowed + good)) fails Refusal {
+    attribute: :rancidity,
+    batch: some("B"),
+    reason: :slowed_by_heat,
+  }
+}
+
+// --- Boxes near the room's temperature ---
+
+test "boxes are past a limit from p = 0.001 for each oven that counts, by the same table" {
+  t = each(5.95, 5.97)
+  free = fitted(with_rates(0.1, 0.0))
+
+  // The value on day 80 is twice that on day 40, less the start.
+  limit = 9.0 - t * (0.1 * (4.0 * 0.5 + 0.25)).sqrt()
+  found: Celsius? = if t > 5.959 { 35 } else { none }
+  expect free.past_limit_at(limit, _ => 80.0, 35, 0.001) == found
+  expect free.past_limit_at(limit, _ => 80.0, 45, 0.002) == found
+  expect free.past_limit_at(limit, _ => 80.0, 34.99, 0.001) is none
+}
+
+test "an oven is judged by its own scatter too, if it has five samples with the fresh ones" {
+  // These have 3 degrees of freedom and a variance of 0.08, and t is 12.924 at p = 0.001.
+  own = pair(25, 0.0, 1.0)
+    + pair(25, 40.0, 5.0)
+    + [Sample { temperature: 25, day: 40.0, staleness: 5.0 }]
+  wild = [-500.0, 500.0].map(staleness => Sample { temperature: 55, day: 40.0, staleness })
+  t = each(12.91, 12.94)
+  limit = 9.0 - t * (0.08 * (4.0 / 3.0 + 0.5)).sqrt()
+  found: Celsius? = if t > 12.924 { 25 } else { none }
+  expect fitted(own + wild).past_limit_at(limit, _ => 80.0, 25, 0.001) == found
+  expect fitted(own + wild).past_limit_at(limit, _ => 80.0, 55, 0.002) == found
+
+  // Four aren't enough, however far past the limit they are.
+  expect fitted(own[..4] + wild).past_limit_at(-100.0, _ => 80.0, 25, 0.001) is none
+}
 
 // A cereal in which a second reaction may take over in the heat, with noise that may grow with it.
 fn any_trial(edit rng: random.Rng) -> List<Sample> {
@@ -101,8 +235,8 @@ test "a fit is refuted just when boxes up to 5 °C above the room, or cooler, cl
   var rng = random.new(1), refuted = 0
   for _ in 0..1000 {
     found = arrhenius.fit(any_trial(edit rng), one_of<Celsius>(edit rng, [20, 25, 27]))
-    expected = contradicted_at(found)
-    expect found.refuted_at(limit, found.cautious_days(limit)) == expected
+    expected = contradicted_at(found, 4.0)
+    expect refuted_at(found, 4.0, found.cautious_days(4.0)) == expected
     if expected is not none { refuted += 1 }
   }
 
@@ -117,37 +251,57 @@ test "readings that follow the fit are seldom refuted, wherever the ovens are" {
   for seed in 0..200 {
     recipe = Recipe { temperatures, noise, energy: 20.0 + 0.7 * F64(seed), seed: u64(seed) }
     found = arrhenius.fit(recipe.samples(), 25)
-    if found.refuted_at(limit, found.cautious_days(limit)) is not none { refuted += 1 }
+    if refuted_at(found, 4.0, found.cautious_days(4.0)) is not none { refuted += 1 }
   }
 
   expect refuted <= most
 }
 
-test "heat slows staling just as it would with each oven's boxes listed at its warmest" {
+// One reaction makes the cereal rancid in the room, and another takes over in the heat.
+fn with_two_reactions(slow: Recipe, hot_energy: F64) -> List<Measurement> {
+  hot = Recipe { ..slow, start: 0.0, rate: 0.0005, energy: hot_energy, noise: 0.0 }
+  var readings = slow.readings(:rancidity)
+  for at, sample in hot.samples() { readings[at].value += sample.staleness }
+  readings
+}
+
+const half_year = Recipe {
+  ..usual,
+  rate: 0.02,
+  energy: 20.0,
+  temperatures: [25, 35, 45, 55],
+  days: [0.0, 30.0, 60.0, 90.0, 120.0, 150.0, 180.0],
+}
+
+test "the date doesn't outlast boxes that were seen to go rancid in the room" {
+  // They pass the limit on day 146.
+  expect assessed(with_two_reactions(half_year, 170.0)) fails Refusal {
+    reason: :refuted_at(25),
+    ..,
+  }
+}
+
+test "whatever heat does, no date is well past the life of boxes in the room or a cooler store" {
   set_time_limit(120s)
-  var rng = random.new(1), slowed = 0
-  for _ in 0..500 {
-    recipe = Recipe {
-      energy: one_of(edit rng, [-40.0, -10.0, 0.0, 80.0]),
-      rate: 0.05,
-      noise: one_of(edit rng, [0.001, 0.05, 0.3]),
-      seed: u64(rng.below(1_000_000)),
-      temperatures: one_of<List<Celsius>>(edit rng, [[35, 45, 55], [35, 36, 37], [35, 35.2, 35.4]]),
-    }
+  room: Celsius = each(25, 27)
+  (rate, energy, hot_energy) =
+    (each(0.01, 0.02), each(0.0, 20.0, 50.0, 80.0), each(80.0, 130.0, 170.0))
 
-    offsets: [Celsius] = [0, 0.01, 0.5, 1, 1.01]
-    samples = recipe.samples()
-      .map(s => Sample { ..s, temperature: s.temperature - one_of(edit rng, offsets) })
-    at_warmest = samples.filter(s => s.day == 0.0)
-      + ovens_of(samples)
-        .flat_map(oven => oven.boxes.map(s => Sample { ..s, temperature: oven.temperature }))
+  // With this little noise, a date that's a fifth too late is clearly so, even after 56 days.
+  slow = Recipe { ..half_year, rate, energy, noise: 0.02, days: each(half_year.days, usual.days) }
 
-    // Two ovens whose warmest boxes are within 1 °C would become one if they were listed that way.
-    if ovens_of(at_warmest).size < ovens_of(samples).size { continue }
-    expected = arrhenius.fit(at_warmest, 25).is_slowed_by_heat()
-    expect arrhenius.fit(samples, 25).is_slowed_by_heat() == expected
-    if expected { slowed += 1 }
+  // A frozen control mustn't take the place of the boxes in the room.
+  frozen = with_two_reactions(Recipe { ..slow, temperatures: [-18], seed: 2 }, hot_energy)
+  readings = with_two_reactions(slow, hot_energy) + frozen.first_items(each(0, frozen.size))
+  found = assess(readings, :rancidity, 4.0, room) catch _ {
+    expect energy != hot_energy  // With one energy, the Arrhenius equation holds.
+    return
   }
 
-  expect 25 < slowed < 250
+  expect found.worst().cautious < 1.2 * 3.0 / (rate + 0.0005)
+}
+
+test "boxes in the room that start past the limit don't refute a life of 0 days" {
+  readings = half_year.readings(:rancidity)
+  expect assess(readings, :rancidity, 0.5, 25).worst().cautious == 0.0
 }

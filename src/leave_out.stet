@@ -1,14 +1,14 @@
 // Fits all batches but one, for each in turn.
 //
 // Going over the samples again for each batch would take quadratic time. But a line through one
-// oven's samples holds all that a fit needs of them, and lines can be joined.
+// temperature's samples holds all that a fit needs of them, and lines can be joined.
 
 import ./arrhenius { Sample }
 import ./line { Line, Point }
 import ./search
 import ./trial { Celsius }
 
-// Each oven's staleness against the days spent in it.
+// Staleness against days in storage, at each listed temperature.
 type Summary { lines: Map<Celsius, Line> = Map() }
 
 fn summarize(samples: [Sample]) -> Summary {
@@ -34,8 +34,8 @@ fn Summary.plus(self, other: Summary) -> Summary {
 }
 
 fn Summary.squares_at(self, energy: F64, room: Celsius) -> F64 {
-  in_room_days = @lines.map((temperature, oven) => {
-    oven.stretched(arrhenius.acceleration(energy, temperature, room))
+  in_room_days = @lines.map((temperature, stored) => {
+    stored.stretched(arrhenius.acceleration(energy, temperature, room))
   })
 
   Line.join(in_room_days).squares

@@ -59,8 +59,8 @@ fn judge(pooled: Fit, batch_fits: [Fit], apart: Scatter) -> Finding {
 }
 
 // Returns, for each batch, the probability that noise alone would put it this far from the others.
-// Its distance from the pooled fit wouldn't do, since that bends to meet a batch that had an oven
-// to itself.
+// Its distance from the pooled fit wouldn't do, since that bends to meet a batch that had a
+// temperature to itself.
 fn outlier_p_values(pooled: Fit, batch_fits: [Fit], apart: Scatter) -> List<F64> {
   claim result.size == batch_fits.size
 

@@ -85,7 +85,8 @@ fn attribute_bounds(found: Assessment, legs: [Leg]) -> List<Bound> {
   })
 }
 
-// Names the first fit with a leg that's warmer than all of its ovens, and its first such leg.
+// Names the first fit with a leg that's warmer than all of its stored boxes, and its first such
+// leg.
 fn objection(found: Assessment, legs: [Leg]) -> Refusal? {
   claim (result is none) == was_stored_as_warm(found, legs)
 
@@ -108,7 +109,7 @@ fn objection(found: Assessment, legs: [Leg]) -> Refusal? {
 
 // This starts from a life in the room, so a trial that has none can't get one from a journey.
 pub fn estimate(in_room: ShelfLife, journey: Journey) -> ShippedLife {
-  // There's a date just if no leg is warmer than all of some fit's ovens.
+  // There's a date just if no leg is warmer than all of some fit's stored boxes.
   claim succeeds == every found in in_room.assessments { was_stored_as_warm(found, journey.legs) }
   claim if succeeds { result.journey == journey }
 

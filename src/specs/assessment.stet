@@ -89,7 +89,7 @@ pub spec fn Assessment.reports_only_open_fits(self) -> Bool {
 // judge it by, and heat doesn't clearly slow it.
 pub spec fn can_be_extrapolated(fit: arrhenius.Fit) -> Bool {
   opaque
-  has_three_ovens = any a in fit.samples {
+  has_its_own_three = any a in fit.samples {
     any b in fit.samples {
       any c in fit.samples {
         a.day > 0.0
@@ -102,10 +102,10 @@ pub spec fn can_be_extrapolated(fit: arrhenius.Fit) -> Bool {
     }
   }
 
-  has_three_ovens
+  has_its_own_three
     and fit.scatter.freedom > 0
-    and fit.is_slowed_by_heat() returns _
-    and not fit.is_slowed_by_heat()
+    and cross_checks.is_slowed_by_heat(fit) returns _
+    and not cross_checks.is_slowed_by_heat(fit)
 }
 
 // Says that `days` is a sound fit's cautious bound on the days to `limit`, and that it passed the
@@ -116,8 +116,8 @@ pub spec fn is_checked_life(days: F64, fit: arrhenius.Fit, scale: Scale, limit: 
     and fit.scatter.freedom > 0
     and fit.cautious_days(scale.staleness(limit)) returns _
     and identical(days, fit.cautious_days(scale.staleness(limit)))
-    and fit.refuted_at(scale.staleness(limit), days) returns _
-    and fit.refuted_at(scale.staleness(limit), days) is none
+    and cross_checks.refuted_at(fit, scale.staleness(limit), days) returns _
+    and cross_checks.refuted_at(fit, scale.staleness(limit), days) is none
 }
 
 pub spec fn Assessment.has_checked_lives(self) -> Bool {
