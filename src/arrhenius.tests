@@ -1,4 +1,4 @@
-import ./ovens { Recipe, route }
+import ./testing/recipes { Recipe, route }
 
 // The chemist's rule of thumb: at about 53 kJ/mol, ten degrees double a rate.
 expect acceleration(52.95, 35, 25).is_near(2.0, 1e-3)

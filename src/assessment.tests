@@ -1,4 +1,4 @@
-import ./ovens { Recipe }
+import ./testing/recipes { Recipe }
 import ./trial { Amount }
 
 // Rancidity reaches 4 after 300 days in the room.

@@ -3,7 +3,7 @@
 
 import random
 import ./assessment { Limit }
-import ./ovens { Recipe }
+import ./testing/recipes { Recipe }
 import ./trial { Attribute, Measurement }
 
 const trials = 400

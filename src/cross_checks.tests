@@ -1,7 +1,7 @@
 import random
 import ./assessment { Assessment, Refusal, assess }
 import ./line { Line, Point }
-import ./ovens { Recipe }
+import ./testing/recipes { Recipe, two_reactions }
 import ./shape
 import ./testing/slow_cross_checks { contradicted_at, ovens_of }
 import ./trial { Amount, Attribute, Measurement }
@@ -209,9 +209,9 @@ test "an oven is judged by its own scatter too, if it has five samples with the 
   expect fitted(own[..4] + wild).past_limit_at(-100.0, _ => 80.0, 25, 0.001) is none
 }
 
-// A cereal in which a second reaction may take over in the heat, with noise that may grow with it.
+// A trial in which the second reaction may take over in the heat, with noise that may grow with it.
 fn any_trial(edit rng: random.Rng) -> List<Sample> {
-  hot_energy = one_of(edit rng, [20.0, 100.0, 170.0])
+  cereal = Recipe { ..two_reactions, hot_energy: one_of(edit rng, [20.0, 100.0, 170.0]) }
   (noise, share) = one_of(edit rng, [(0.02, 0.0), (0.3, 0.0), (0.0, 0.01), (0.0, 0.05), (0.0, 0.1)])
   var boxes: List<(Celsius, Amount)> = List.filled(rng.below(3), (25, 0.0))
   cool: [Celsius] = [5, 20, 25, 27, 30, 32.01]
@@ -223,9 +223,8 @@ fn any_trial(edit rng: random.Rng) -> List<Sample> {
   }
 
   boxes.map(((temperature, day)) => {
-    rate = 0.02 * arrhenius.acceleration(20.0, temperature, 25)
-      + 0.0005 * arrhenius.acceleration(hot_energy, temperature, 25)
-    staleness = (1.0 + rate * day) * (1.0 + share * rng.normal()) + noise * rng.normal()
+    exact = cereal.start + cereal.rate_at(temperature) * day
+    staleness = exact * (1.0 + share * rng.normal()) + noise * rng.normal()
     Sample { temperature, day, staleness }
   })
 }
@@ -257,28 +256,9 @@ test "readings that follow the fit are seldom refuted, wherever the ovens are" {
   expect refuted <= most
 }
 
-// One reaction makes the cereal rancid in the room, and another takes over in the heat.
-fn with_two_reactions(slow: Recipe, hot_energy: F64) -> List<Measurement> {
-  hot = Recipe { ..slow, start: 0.0, rate: 0.0005, energy: hot_energy, noise: 0.0 }
-  var readings = slow.readings(:rancidity)
-  for at, sample in hot.samples() { readings[at].value += sample.staleness }
-  readings
-}
-
-const half_year = Recipe {
-  ..usual,
-  rate: 0.02,
-  energy: 20.0,
-  temperatures: [25, 35, 45, 55],
-  days: [0.0, 30.0, 60.0, 90.0, 120.0, 150.0, 180.0],
-}
-
 test "the date doesn't outlast boxes that were seen to go rancid in the room" {
-  // They pass the limit on day 146.
-  expect assessed(with_two_reactions(half_year, 170.0)) fails Refusal {
-    reason: :refuted_at(25),
-    ..,
-  }
+  readings = Recipe { ..two_reactions, noise: 0.05 }.readings(:rancidity)
+  expect assessed(readings) fails Refusal { reason: :refuted_at(25), .. }
 }
 
 test "whatever heat does, no date is well past the life of boxes in the room or a cooler store" {
@@ -288,20 +268,21 @@ test "whatever heat does, no date is well past the life of boxes in the room or 
     (each(0.01, 0.02), each(0.0, 20.0, 50.0, 80.0), each(80.0, 130.0, 170.0))
 
   // With this little noise, a date that's a fifth too late is clearly so, even after 56 days.
-  slow = Recipe { ..half_year, rate, energy, noise: 0.02, days: each(half_year.days, usual.days) }
+  days = each(two_reactions.days, usual.days)
+  cereal = Recipe { ..two_reactions, rate, energy, hot_energy, noise: 0.02, days }
 
   // A frozen control mustn't take the place of the boxes in the room.
-  frozen = with_two_reactions(Recipe { ..slow, temperatures: [-18], seed: 2 }, hot_energy)
-  readings = with_two_reactions(slow, hot_energy) + frozen.first_items(each(0, frozen.size))
+  frozen = Recipe { ..cereal, temperatures: [-18], seed: 2 }.readings(:rancidity)
+  readings = cereal.readings(:rancidity) + frozen.first_items(each(0, frozen.size))
   found = assess(readings, :rancidity, 4.0, room) catch _ {
     expect energy != hot_energy  // With one energy, the Arrhenius equation holds.
     return
   }
 
-  expect found.worst().cautious < 1.2 * 3.0 / (rate + 0.0005)
+  expect found.worst().cautious < 1.2 * 3.0 / (rate + cereal.hot_rate)
 }
 
 test "boxes in the room that start past the limit don't refute a life of 0 days" {
-  readings = half_year.readings(:rancidity)
+  readings = Recipe { ..two_reactions, hot_rate: 0.0, noise: 0.05 }.readings(:rancidity)
   expect assess(readings, :rancidity, 0.5, 25).worst().cautious == 0.0
 }

@@ -1,5 +1,5 @@
 import random
-import ./ovens { Recipe }
+import ./testing/recipes { Recipe }
 
 test "the squares are those of a fit to the other batches' samples" (seed: u64) {
   var rng = random.new(seed)

@@ -1,6 +1,8 @@
 import random
 import server/scenarios { CommandResult, run_command }
+import ./testing/recipes { Recipe, two_reactions }
 import ./testing/sheets { reading, series, shown, thermometer, to_csv }
+import ./trial { Attribute }
 
 const example: Str = embed "../examples/oat-flakes.csv"
 const hot_example: Str = embed "../examples/oat-flakes-hot-oven.csv"
@@ -642,22 +644,33 @@ test "good batches don't hide a worse one whose change has another shape" with s
   })
 }
 
-// One reaction makes this cereal rancid in the room by day 150, and another takes over in the heat.
-// Readings are high and low by turns, by the share `error`. A box is listed under its oven's
-// temperature, less `drift` for each of its days.
-fn two_reactions(coolest: F64 = 25.0, error: F64 = 0.0, drift: F64 = 0.0) -> Text {
-  var input = "batch,temperature,day,attribute,value\n"
-  for celsius in [coolest, 35.0, 45.0, 55.0] {
-    for day in (if celsius == coolest { 0 } else { 30 })..=180 by 30 {
-      heat = 1.0 / 298.15 - 1.0 / (celsius + 273.15)
-      rate = 0.02 * (2400.0 * heat).exp() + 0.0005 * (20400.0 * heat).exp()
-      rancidity = (1.0 + F64(day) * rate) * if day % 60 == 0 { 1.0 + error } else { 1.0 - error }
-      box = "A,{(celsius - drift * F64(day)).to_fixed(2)},{day}"
-      input.add("{box},rancidity,{rancidity.to_fixed(2)}\n{box},crunch,9\n{box},vitamin,100\n")
-    }
+// The cereal with two reactions, whose readings are high and low by turns, by the share `error`. A
+// box is listed under its oven's temperature, less `drift` for each of its days.
+fn rancid_trial(coolest: Celsius = 25, error: F64 = 0.0, drift: F64 = 0.0) -> Text {
+  // These energies are 2,400 and 20,400 kelvins, times the gas constant.
+  cereal = Recipe {
+    ..two_reactions,
+    energy: 19.954710,
+    hot_energy: 169.615037,
+    temperatures: [coolest, 35, 45, 55],
   }
 
-  input
+  boxes = cereal.samples().filter(box => box.day > 0.0 or box.temperature == coolest)
+  to_csv(boxes.flat_map(box => {
+    listed = thermometer(F64(box.temperature) - drift * box.day)
+    share = if box.day % 60.0 == 0.0 { 1.0 + error } else { 1.0 - error }
+    only_changing(reading("A", listed, box.day, :rancidity, shown(box.staleness * share, 2)))
+  }))
+}
+
+// Returns a box's reading of one attribute, with fresh values for the other two.
+fn only_changing(row: Measurement) -> List<Measurement> {
+  fresh = [(Attribute.crunch, 9.0), (:rancidity, 1.0), (:vitamin, 100.0)]
+  fresh.map(((attribute, value)) => if attribute == row.attribute {
+    row
+  } else {
+    Measurement { ..row, attribute, value }
+  })
 }
 
 fn unpredicted(subject: Str, problem: Str) -> CommandResult {
@@ -673,7 +686,7 @@ fn rancid_at(celsius: Str) -> CommandResult {
 }
 
 test "boxes that go rancid in the room withhold the date, with readings 5% off" with scenarios {
-  input = two_reactions(error: 0.05)
+  input = rancid_trial(error: 0.05)
   expect input.contains("A,25.00,180,rancidity,4.92\n")
   with_tool(() => {
     expect run_command(usual_limits, input: input) == rancid_at("25")
@@ -682,7 +695,7 @@ test "boxes that go rancid in the room withhold the date, with readings 5% off" 
 
 test "boxes that go rancid up to 5 °C above the room withhold the date" with scenarios {
   (celsius, is_covered) = each((25.1, true), (30.0, true), (30.01, false))
-  input = two_reactions(coolest: celsius)
+  input = rancid_trial(coolest: thermometer(celsius))
   with_tool(() => {
     outcome = run_command(usual_limits, input: input)
     expect if is_covered { outcome == rancid_at("{celsius}") } else { outcome.exit_code == 0 }
@@ -747,7 +760,7 @@ test "boxes a little above the room may pass the limit before the date, as the f
 
 test "boxes that go rancid in the room withhold the date, each at its own temperature"
     with scenarios {
-  input = two_reactions(drift: 1.0 / 3000.0)
+  input = rancid_trial(drift: 1.0 / 3000.0)
   with_tool(() => {
     expect run_command(usual_limits, input: input) == rancid_at("24.99")
   })

@@ -1,4 +1,4 @@
-import ./ovens { Recipe }
+import ./testing/recipes as ovens { Recipe }
 
 fn compared(recipes: [Recipe]) -> Comparison {
   compare(recipes.map(recipe => Batch { name: "{recipe.seed}", samples: recipe.samples() }), 25)

@@ -1,5 +1,5 @@
 import random
-import ./ovens { Recipe }
+import ./testing/recipes { Recipe }
 
 expect three_figures(-0.00123456) == "-0.00123"
 expect three_figures(12345.6) == "12346"

@@ -1,5 +1,5 @@
 import random
-import ./ovens { Recipe }
+import ./testing/recipes { Recipe }
 
 fn models(readings: [Measurement]) -> List<Model> {
   plausible_models(sort_into_batches(readings, readings[0].attribute), 25)

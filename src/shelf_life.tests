@@ -1,4 +1,4 @@
-import ./ovens { Recipe }
+import ./testing/recipes { Recipe }
 
 const tight = Limits { crunch: 99.0, rancidity: 2.0, vitamin: 199.0 }
 

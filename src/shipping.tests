@@ -1,5 +1,5 @@
 import random
-import ./ovens { Recipe, route }
+import ./testing/recipes { Recipe, route }
 import ./shape
 import ./shelf_life { Limits }
 import ./trial { Celsius, Measurement }

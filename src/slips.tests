@@ -1,7 +1,7 @@
 import random
 import ./arrhenius { Sample }
 import ./assessment
-import ./ovens { Recipe }
+import ./testing/recipes { Recipe }
 import ./report
 import ./shape { Shape }
 import ./trial { Attribute, Measurement }
