@@ -1,32 +1,17 @@
 import random
 import server/scenarios { CommandResult, run_command }
+import ./testing/command {
+  example, example_report, example_without, in_every_attribute, is_rejected_for, journey_report,
+  never_reached, no_date, rejected, report_for, unpooled, usual_limits,
+}
 import ./testing/recipes { Recipe, two_reactions }
-import ./testing/sheets { reading, series, shown, thermometer, to_csv }
-import ./trial { Attribute }
+import ./testing/sheets { Values, one_box, series, shown, thermometer, to_csv }
 
-const example: Str = embed "../examples/oat-flakes.csv"
 const hot_example: Str = embed "../examples/oat-flakes-hot-oven.csv"
-const example_report: Str = embed "../examples/oat-flakes.txt"
-const journey_report: Str = embed "../examples/oat-flakes-journey.txt"
-const usual_limits = "--min-crunch 6 --max-rancidity 4 --min-vitamin 75"
 
 fn with_tool(scene: fn()) {
   files: [(Str, [u8])] = [("trial.csv", example), ("binary", [255])]
   scenarios.run(main, autostart: false, files: files, scene)
-}
-
-fn example_without(is_dropped: fn(Str) -> Bool) -> Text {
-  example.lines().filter(row => not is_dropped(row)).join("\n")
-}
-
-fn headline(arguments: Str, input: Str = example) -> Text {
-  outcome = run_command(arguments, input: input)
-  expect outcome.exit_code == 0 and outcome.stderr == ""
-  outcome.stdout.lines().first_items(2).join("; ")
-}
-
-fn rejected(message: Str) -> CommandResult {
-  CommandResult { exit_code: 2, stderr: "shelf-life: {message}\n" }
 }
 
 test "the example gets its report from a file or from standard input" with scenarios {
@@ -38,10 +23,11 @@ test "the example gets its report from a file or from standard input" with scena
 
 test "each option reaches its own limit or the room" with scenarios {
   with_tool(() => {
-    expect headline("--min-crunch 8 --max-rancidity 4 --min-vitamin 75").ends_with("by: crunch")
-    expect headline("--min-crunch 6 --max-rancidity 4 --min-vitamin 101")
-      == "Shelf life at 25 °C: 0 days; Limited by: vitamin"
-    expect headline("{usual_limits} --room 22.5").starts_with("Shelf life at 22.5 °C: 297 days")
+    expect report_for("--min-crunch 8 --max-rancidity 4 --min-vitamin 75").opening[1]
+      == "Limited by: crunch"
+    expect report_for("--min-crunch 6 --max-rancidity 4 --min-vitamin 101").opening
+      == ["Shelf life at 25 °C: 0 days", "Limited by: vitamin"]
+    expect report_for("{usual_limits} --room 22.5").opening[0] == "Shelf life at 22.5 °C: 297 days"
   })
 }
 
@@ -51,12 +37,10 @@ test "with too few temperatures there's no date, and every reason is given" with
       row.contains("vitamin") or (row.starts_with("C,40") and row.contains("rancidity"))
     })
 
-    expect run_command(usual_limits, input: input) == CommandResult {
-      exit_code: 1,
-      stderr: "No date: rancidity in batch C was measured after day 0 at 2 temperatures, "
-        + "and needs 3 (the batch isn't pooled with others).\n"
-        + "No date: vitamin was measured after day 0 at 0 temperatures, and needs 3.\n",
-    }
+    expect run_command(usual_limits, input: input) == no_date([
+      "rancidity in batch C was measured after day 0 at 2 temperatures, and needs 3 {unpooled}",
+      "vitamin was measured after day 0 at 0 temperatures, and needs 3",
+    ])
   })
 }
 
@@ -67,10 +51,7 @@ test "ovens whose labels were swapped give no date" with scenarios {
     })
 
     reason = "stales more slowly when it's warmer, so heat doesn't predict it"
-    expect run_command(usual_limits, input: input.join("\n")) == CommandResult {
-      exit_code: 1,
-      stderr: "No date: crunch {reason}.\nNo date: rancidity {reason}.\nNo date: vitamin {reason}.\n",
-    }
+    expect run_command(usual_limits, input: input.join("\n")) == no_date(in_every_attribute(reason))
   })
 }
 
@@ -100,44 +81,37 @@ test "two ditto marks in a column of notes don't hide the worst batch" with scen
     var rows = example.lines().map(row => "{row},")
     rows[0] += "note"
     for at in [78, 117] { rows[at] += `"` }
-    outcome = run_command(usual_limits, input: rows.join("\n"))
-    expect outcome.stdout == "" and outcome.exit_code == 2
-    expect outcome.stderr.starts_with("shelf-life: line 79: ")
+    expect run_command(usual_limits, input: rows.join("\n"))
+      == rejected("line 79: a quote takes in what looks like another row, so check for a stray one")
   })
 }
 
 test "boxes that go rancid in the room before the date withhold it" with scenarios {
   with_tool(() => {
-    expect run_command(usual_limits, input: example + "C,25,42,rancidity,1.9\n") == CommandResult {
-      exit_code: 1,
-      stderr: "No date: rancidity in batch C stales faster at 25 °C than the fit allows, "
-        + "so heat doesn't predict it (the batch isn't pooled with others).\n",
-    }
+    expect run_command(usual_limits, input: example + "C,25,42,rancidity,1.9\n")
+      == unpredicted("rancidity in batch C", "stales faster at 25 °C than the fit allows")
 
-    expect headline(usual_limits, example + "C,25,42,rancidity,1.02\n").ends_with("batch C")
+    expect report_for(usual_limits, example + "C,25,42,rancidity,1.02\n").opening[1]
+      == "Limited by: rancidity in batch C"
   })
 }
 
 test "a slipped decimal point withholds the date, and its line is named" with scenarios {
   with_tool(() => {
-    expect run_command(usual_limits, input: example.replace(",2.84", ",0.284")) == CommandResult {
-      exit_code: 1,
-      stderr: "No date: line 93: rancidity in batch C looks like a slipped decimal point.\n",
-    }
+    expect run_command(usual_limits, input: example.replace(",2.84", ",0.284"))
+      == no_date(["line 93: rancidity in batch C looks like a slipped decimal point"])
 
     // A blank line counts.
     input = example.replace("value\n", "value\n\n").replace(",8.66", ",86.6")
-    expect run_command(usual_limits, input: input) == CommandResult {
-      exit_code: 1,
-      stderr: "No date: line 6: crunch in batch A looks like a slipped decimal point.\n",
-    }
+    expect run_command(usual_limits, input: input)
+      == no_date(["line 6: crunch in batch A looks like a slipped decimal point"])
   })
 }
 
 test "a smaller typo is used as it stands" with scenarios {
   with_tool(() => {
-    expect headline(usual_limits, example.replace(",2.84", ",2.48"))
-      == "Shelf life at 25 °C: 253 days; Limited by: rancidity in batch C"
+    expect report_for(usual_limits, example.replace(",2.84", ",2.48")).opening
+      == ["Shelf life at 25 °C: 253 days", "Limited by: rancidity in batch C"]
   })
 }
 
@@ -145,55 +119,36 @@ test "every slip is named, by attribute and then by line" with scenarios {
   with_tool(() => {
     input = example.replace(",2.84", ",0.284").replace(",5.99", ",59.9") + "A,40,84,rancidity,40.1"
     reason = "looks like a slipped decimal point"
-    expect run_command(usual_limits, input: input) == CommandResult {
-      exit_code: 1,
-      stderr: "No date: line 116: crunch in batch C {reason}.\n"
-        + "No date: line 93: rancidity in batch C {reason}.\n"
-        + "No date: line 119: rancidity in batch A {reason}.\n",
-    }
+    expect run_command(usual_limits, input: input) == no_date([
+      "line 116: crunch in batch C {reason}",
+      "line 93: rancidity in batch C {reason}",
+      "line 119: rancidity in batch A {reason}",
+    ])
   })
 }
 
 test "a batch to each oven gives no date" with scenarios {
   // The batches last 469, 375 and 300 days. Each was measured on day 0, and then every 21 days.
-  measured = [
-    ("A", 35, "crunch", [9.02, 8.83, 8.7, 8.58, 8.42]),
-    ("A", 35, "rancidity", [0.8, 0.99, 1.19, 1.44, 1.83]),
-    ("A", 35, "vitamin", [100.2, 98.73, 97.67, 96.93, 95.41]),
-    ("B", 40, "crunch", [8.99, 8.81, 8.51, 8.32, 8.06]),
-    ("B", 40, "rancidity", [0.79, 1.26, 1.91, 2.79, 4.3]),
-    ("B", 40, "vitamin", [100.02, 97.88, 96.4, 94.91, 92.47]),
-    ("C", 45, "crunch", [8.96, 8.62, 8.25, 7.94, 7.57]),
-    ("C", 45, "rancidity", [0.8, 1.88, 4.35, 10.59, 23.97]),
-    ("C", 45, "vitamin", [100.23, 96.99, 94.15, 91.12, 88.31]),
-  ]
-
-  var input = "batch,temperature,day,attribute,value\n"
-  for (batch, oven, attribute, values) in measured {
-    for at, value in values {
-      input.add("{batch},{if at == 0 { 25 } else { oven }},{21 * at},{attribute},{value}\n")
-    }
-  }
+  rows = series("A", :crunch, 9.02, 21.0, [(35, [8.83, 8.7, 8.58, 8.42])])
+    + series("A", :rancidity, 0.8, 21.0, [(35, [0.99, 1.19, 1.44, 1.83])])
+    + series("A", :vitamin, 100.2, 21.0, [(35, [98.73, 97.67, 96.93, 95.41])])
+    + series("B", :crunch, 8.99, 21.0, [(40, [8.81, 8.51, 8.32, 8.06])])
+    + series("B", :rancidity, 0.79, 21.0, [(40, [1.26, 1.91, 2.79, 4.3])])
+    + series("B", :vitamin, 100.02, 21.0, [(40, [97.88, 96.4, 94.91, 92.47])])
+    + series("C", :crunch, 8.96, 21.0, [(45, [8.62, 8.25, 7.94, 7.57])])
+    + series("C", :rancidity, 0.8, 21.0, [(45, [1.88, 4.35, 10.59, 23.97])])
+    + series("C", :vitamin, 100.23, 21.0, [(45, [96.99, 94.15, 91.12, 88.31])])
 
   with_tool(() => {
     reason = "has no batch that was measured after day 0 at 3 temperatures"
-    expect run_command(usual_limits, input: input) == CommandResult {
-      exit_code: 1,
-      stderr: "No date: crunch {reason}.\nNo date: rancidity {reason}.\nNo date: vitamin {reason}.\n",
-    }
+    expect run_command(usual_limits, input: to_csv(rows)) == no_date(in_every_attribute(reason))
   })
-}
-
-// Returns the report's lines, as far as the first blank one.
-fn opening(input: Str, options: Str = usual_limits) -> List<Text> {
-  outcome = run_command(options, input: input)
-  expect outcome.exit_code == 0 and outcome.stderr == ""
-  outcome.stdout.cut_text("\n\n").0.lines().map(line => "{line}")
 }
 
 test "a date says which batches it doesn't cover" with scenarios {
   with_tool(() => {
-    expect opening(example_without(row => row.starts_with("C") and row.contains("rancidity"))) == [
+    partial = example_without(row => row.starts_with("C") and row.contains("rancidity"))
+    expect report_for(usual_limits, partial).opening == [
       "Shelf life at 25 °C: 298 days",
       "Limited by: rancidity in batch B",
       "Not covered: rancidity in batch C",
@@ -205,7 +160,7 @@ test "a date says which batches it doesn't cover" with scenarios {
         or (row.starts_with("B") and row.contains("vitamin") and not row.contains(",0,"))
     })
 
-    expect opening(input) == [
+    expect report_for(usual_limits, input).opening == [
       "Shelf life at 25 °C: 238 days",
       "Limited by: rancidity in batch C",
       "Not covered: crunch in batch C",
@@ -221,28 +176,27 @@ test "pooled batches with two ovens are covered, beside one with three" with sce
       row.contains(",40,") and row.contains("vitamin") and not row.starts_with("A")
     })
 
-    expect opening(input) == ["Shelf life at 25 °C: 238 days", "Limited by: rancidity in batch C"]
+    expect report_for(usual_limits, input).opening
+      == ["Shelf life at 25 °C: 238 days", "Limited by: rancidity in batch C"]
     expect run_command(usual_limits, input: input).stdout.contains("at least 75   393")
   })
 }
 
 test "a batch that was only measured fresh withholds the date if it isn't pooled" with scenarios {
   with_tool(() => {
-    expect run_command(usual_limits, input: example + "D,25,0,rancidity,0.8\n") == CommandResult {
-      exit_code: 1,
-      stderr: "No date: rancidity in batch D was measured after day 0 at 0 temperatures, "
-        + "and needs 3 (the batch isn't pooled with others).\n",
-    }
+    expect run_command(usual_limits, input: example + "D,25,0,rancidity,0.8\n") == no_date([
+      "rancidity in batch D was measured after day 0 at 0 temperatures, and needs 3 {unpooled}",
+    ])
   })
 }
 
 // Returns what a journey's report has above the usual tables, and checks that those are unchanged.
 fn journey_part(legs: Str, options: Str = usual_limits, input: Str = example) -> Text {
-  outcome = run_command("{options} --journey {legs}", input: input)
-  expect outcome.exit_code == 0 and outcome.stderr == ""
-  (top, tables) = outcome.stdout.cut_text("\n\nDays to each limit without the journey")
-  expect tables == run_command(options, input: input).stdout.cut_text("\n\nDays to each limit").1
-  top
+  shipped = report_for("{options} --journey {legs}", input)
+  usual = report_for(options, input).tables
+  expect shipped.tables[1..]
+    == usual.map(text => text.replace("each limit,", "each limit without the journey,"))
+  "{shipped.opening.join("\n")}\n\n{shipped.tables[0]}"
 }
 
 test "the example gets its report for a journey" with scenarios {
@@ -332,43 +286,38 @@ test "a leg's row says if a limit isn't reached" with scenarios {
 test "a leg that's warmer than the ovens withholds the date" with scenarios {
   with_tool(() => {
     reason = "was never stored as warm as leg 2"
-    expect run_command("trial.csv {usual_limits} --journey 10@30,3@45.5,1@50") == CommandResult {
-      exit_code: 1,
-      stderr: "No date: crunch {reason}.\n"
-        + "No date: rancidity in batch A {reason} (the batch isn't pooled with others).\n"
-        + "No date: vitamin {reason}.\n",
-    }
+    expect run_command("trial.csv {usual_limits} --journey 10@30,3@45.5,1@50") == no_date([
+      "crunch {reason}",
+      "rancidity in batch A {reason} {unpooled}",
+      "vitamin {reason}",
+    ])
   })
 }
 
 test "a trial with no date gets the same refusal with a journey" with scenarios {
-  var refuted = example_without(row => row[0] is 'B' | 'C' or row.contains("crunch"))
-  refuted.add("\nA,25,0,crunch,9.03")
-  measured = [(25, [8.81, 8.55, 8.31]), (35, [8.68, 8.42, 8.1]), (45, [7.64, 6.35, 5.02])]
-  for (oven, values) in measured {
-    for at, value in values { refuted.add("\nA,{oven},{15 * (at + 1)},crunch,{value}") }
-  }
+  crunch = series("A", :crunch, 9.03, 15.0, [
+    (25, [8.81, 8.55, 8.31]),
+    (35, [8.68, 8.42, 8.1]),
+    (45, [7.64, 6.35, 5.02]),
+  ])
 
+  others = trial.read(example).filter(row => row.batch == "A" and row.attribute != :crunch)
+  refuted = to_csv(others + crunch)
   legs = each("80@45", "80@50")
-  (room, input, reason) = each(
-    (25, refuted[..], "No date: crunch in batch A stales faster at 25 °C than the fit allows"),
-    (-60, example, "No date: nothing reaches its limit in 100 years"),
-  )
-
+  contradicted = "crunch in batch A stales faster at 25 °C than the fit allows, "
+    + "so heat doesn't predict it {unpooled}"
+  (room, input, reason) = each((25, refuted[..], contradicted[..]), (-60, example, never_reached))
   with_tool(() => {
     options = "{usual_limits} --room {room}"
-    outcome = run_command("{options} --journey {legs}", input: input)
-    expect outcome.exit_code == 1 and outcome.stdout == "" and outcome.stderr.starts_with(reason)
-    expect outcome == run_command(options, input: input)
+    expect run_command(options, input: input) == no_date([reason])
+    expect run_command("{options} --journey {legs}", input: input) == no_date([reason])
   })
 }
 
 test "a bad journey is refused by its option's name" with scenarios {
   with_tool(() => {
     for option in ["--journey 30@38,0@30", "--journey -5@30", "--journey=", "--journey"] {
-      outcome = run_command("trial.csv {usual_limits} {option}")
-      expect outcome.exit_code == 2 and outcome.stdout == ""
-      expect outcome.stderr.contains("--journey")
+      expect is_rejected_for(run_command("trial.csv {usual_limits} {option}"), "--journey")
     }
   })
 }
@@ -380,7 +329,7 @@ test "a leg's temperature is read as the room's is" with scenarios {
       if Journey.read("1@{text}") is some(route) {
         expect outcome == run_command("trial.csv {usual_limits} --room {route.legs[0].temperature}")
       } else {
-        expect outcome.exit_code == 2
+        expect is_rejected_for(outcome, "--room")
       }
     }
   })
@@ -394,7 +343,7 @@ fn with_line(text: Str, line: Str) -> Text {
 
 test "an oven that was too hot is ignored on request, and the report says so" with scenarios {
   with_tool(() => {
-    expect headline(usual_limits, hot_example).starts_with("Shelf life at 25 °C: 362 days")
+    expect report_for(usual_limits, hot_example).opening[0] == "Shelf life at 25 °C: 362 days"
     expect run_command("{usual_limits} --max-oven 45", input: hot_example) == CommandResult {
       stdout: with_line(example_report, "Ignored: 27 readings stored above 45 °C"),
     }
@@ -422,17 +371,11 @@ test "readings from day 0, or at exactly the maximum, stay" with scenarios {
 test "the count of ignored readings follows the reasons for no date" with scenarios {
   with_tool(() => {
     reason = "was measured after day 0 at 2 temperatures, and needs 3"
-    expect run_command("{usual_limits} --max-oven 44.99", input: hot_example) == CommandResult {
-      exit_code: 1,
-      stderr: "No date: crunch {reason}.\nNo date: rancidity {reason}.\nNo date: vitamin {reason}.\n"
-        + "Ignored: 63 readings stored above 44.99 °C\n",
-    }
+    expect run_command("{usual_limits} --max-oven 44.99", input: hot_example)
+      == no_date(in_every_attribute(reason), "Ignored: 63 readings stored above 44.99 °C")
 
-    expect run_command("trial.csv {usual_limits} --room -60 --max-oven 45") == CommandResult {
-      exit_code: 1,
-      stderr: "No date: nothing reaches its limit in 100 years, so check the limits and the "
-        + "measurements.\nIgnored: 0 readings stored above 45 °C\n",
-    }
+    expect run_command("trial.csv {usual_limits} --room -60 --max-oven 45")
+      == no_date([never_reached], "Ignored: 0 readings stored above 45 °C")
   })
 }
 
@@ -440,24 +383,23 @@ test "an ignored oven doesn't vouch for a warm leg" with scenarios {
   with_tool(() => {
     options = "{usual_limits} --max-oven 50 --journey 10@30,2@48"
     reason = "was never stored as warm as leg 2"
-    expect run_command(options, input: hot_example) == CommandResult {
-      exit_code: 1,
-      stderr: "No date: crunch {reason}.\n"
-        + "No date: rancidity in batch A {reason} (the batch isn't pooled with others).\n"
-        + "No date: vitamin {reason}.\n"
-        + "Ignored: 27 readings stored above 50 °C\n",
-    }
+    reasons: List<Text> = [
+      "crunch {reason}",
+      "rancidity in batch A {reason} {unpooled}",
+      "vitamin {reason}",
+    ]
+    expect run_command(options, input: hot_example)
+      == no_date(reasons, "Ignored: 27 readings stored above 50 °C")
   })
 }
 
 test "ignored readings still count as lines" with scenarios {
   with_tool(() => {
     input = hot_example.replace(",2.84", ",0.284")
-    expect run_command("{usual_limits} --max-oven 45", input: input) == CommandResult {
-      exit_code: 1,
-      stderr: "No date: line 111: rancidity in batch C looks like a slipped decimal point.\n"
-        + "Ignored: 27 readings stored above 45 °C\n",
-    }
+    expect run_command("{usual_limits} --max-oven 45", input: input) == no_date(
+      ["line 111: rancidity in batch C looks like a slipped decimal point"],
+      "Ignored: 27 readings stored above 45 °C",
+    )
   })
 }
 
@@ -475,7 +417,7 @@ test "a row that can't be read stops the run, even from an ignored oven" with sc
 test "a batch whose rows are all ignored is named as not covered" with scenarios {
   with_tool(() => {
     input = example + "D,55,7,rancidity,3.5\n"
-    expect opening(input, "{usual_limits} --max-oven 45 --journey 14@20,30@38,7@30") == [
+    expect report_for("{usual_limits} --max-oven 45 --journey 14@20,30@38,7@30", input).opening == [
       "Shelf life with the journey, then at 25 °C: 174 days",
       "Limited by: rancidity in batch C",
       "Not covered: crunch in batch D",
@@ -490,12 +432,13 @@ test "a batch whose rows are all ignored is named as not covered" with scenarios
 test "an attribute whose readings in a batch are all ignored isn't covered there" with scenarios {
   with_tool(() => {
     input = example_without(row => row.starts_with("C") and row.contains("rancidity"))
-    expect opening(input + "\nC,55,7,rancidity,2.24", "{usual_limits} --max-oven 45") == [
-      "Shelf life at 25 °C: 298 days",
-      "Limited by: rancidity in batch B",
-      "Not covered: rancidity in batch C",
-      "Ignored: 1 reading stored above 45 °C",
-    ]
+    expect report_for("{usual_limits} --max-oven 45", input + "\nC,55,7,rancidity,2.24").opening
+      == [
+        "Shelf life at 25 °C: 298 days",
+        "Limited by: rancidity in batch B",
+        "Not covered: rancidity in batch C",
+        "Ignored: 1 reading stored above 45 °C",
+      ]
   })
 }
 
@@ -514,16 +457,14 @@ test "the maximum is read as the room is, and a bad one is refused by name" with
     }
 
     for option in ["--max-oven 45C", "--max-oven"] {
-      outcome = run_command("trial.csv {usual_limits} {option}")
-      expect outcome.exit_code == 2 and outcome.stdout == ""
-      expect outcome.stderr.contains("--max-oven")
+      expect is_rejected_for(run_command("trial.csv {usual_limits} {option}"), "--max-oven")
     }
 
     expect run_command("--help").stdout.contains("--max-oven CELSIUS")
   })
 }
 
-// The ticket's words, applied to a line of the file.
+// A slow model of which readings are ignored, which goes by the text of a line in the file.
 fn is_stored_above(line: Str, maximum: F64) -> Bool {
   cells = line.split(',').list()
   cells[1].to_float() is some(celsius) and celsius > maximum and cells[2] != "0"
@@ -575,20 +516,22 @@ test "the answer is the one for blank lines in place of the ignored readings" wi
 
 // Batches A and B go rancid in a straight line, on day 450. Batch C does so exponentially, on 300.
 fn mixed_shapes() -> Text {
-  var input = "batch,temperature,day,attribute,value\n"
+  var rows = List<Measurement>()
   for batch in ["A", "B", "C"] {
     for oven in [35, 40, 45] {
       for day in (if oven == 35 { 0 } else { 7 })..=28 by 7 {
         age = F64(day) * (8400.0 * (1.0 / 298.15 - 1.0 / (F64(oven) + 273.15))).exp()
         rancidity = if batch == "C" { 0.8 * 5.0.pow(age / 300.0) } else { 0.8 + 3.2 * age / 450.0 }
-        input.add("{batch},{oven},{day},rancidity,{rancidity.to_fixed(2)}\n")
-        input.add("{batch},{oven},{day},crunch,{(9.0 - age / 300.0).to_fixed(2)}\n")
-        input.add("{batch},{oven},{day},vitamin,{(100.0 - age / 40.0).to_fixed(1)}\n")
+        rows += one_box(batch, thermometer(F64(oven)), F64(day), Values {
+          crunch: shown(9.0 - age / 300.0, 2),
+          rancidity: shown(rancidity, 2),
+          vitamin: shown(100.0 - age / 40.0, 1),
+        })
       }
     }
   }
 
-  input
+  to_csv(rows)
 }
 
 test "good batches don't hide a worse one whose change has another shape" with scenarios {
@@ -659,26 +602,12 @@ fn rancid_trial(coolest: Celsius = 25, error: F64 = 0.0, drift: F64 = 0.0) -> Te
   to_csv(boxes.flat_map(box => {
     listed = thermometer(F64(box.temperature) - drift * box.day)
     share = if box.day % 60.0 == 0.0 { 1.0 + error } else { 1.0 - error }
-    only_changing(reading("A", listed, box.day, :rancidity, shown(box.staleness * share, 2)))
+    one_box("A", listed, box.day, Values { rancidity: shown(box.staleness * share, 2) })
   }))
 }
 
-// Returns a box's reading of one attribute, with fresh values for the other two.
-fn only_changing(row: Measurement) -> List<Measurement> {
-  fresh = [(Attribute.crunch, 9.0), (:rancidity, 1.0), (:vitamin, 100.0)]
-  fresh.map(((attribute, value)) => if attribute == row.attribute {
-    row
-  } else {
-    Measurement { ..row, attribute, value }
-  })
-}
-
 fn unpredicted(subject: Str, problem: Str) -> CommandResult {
-  CommandResult {
-    exit_code: 1,
-    stderr: "No date: {subject} {problem}, so heat doesn't predict it "
-      + "(the batch isn't pooled with others).\n",
-  }
+  no_date(["{subject} {problem}, so heat doesn't predict it {unpooled}"])
 }
 
 fn rancid_at(celsius: Str) -> CommandResult {
@@ -705,24 +634,25 @@ test "boxes that go rancid up to 5 °C above the room withhold the date" with sc
 test "boxes a little above the room may pass the limit before the date, as the fit says"
     with scenarios {
   // Each was measured every 50 days. At 30 °C, rancidity is past its limit on day 200.
-  measured = [
-    ("crunch", 30, [8.83, 8.53, 8.38, 8.12]),
-    ("crunch", 35, [8.71, 8.5, 8.16, 7.87]),
-    ("crunch", 40, [8.66, 8.32, 7.92, 7.57]),
-    ("rancidity", 30, [1.68, 2.55, 3.42, 4.29]),
-    ("rancidity", 35, [2.21, 3.64, 5.07, 6.49]),
-    ("rancidity", 40, [3.07, 5.32, 7.61, 9.9]),
-    ("vitamin", 30, [97.46, 95.49, 92.78, 91.29]),
-    ("vitamin", 35, [96.12, 93.5, 91.59, 87.65]),
-    ("vitamin", 40, [96.19, 92.06, 88.05, 84.69]),
-  ]
+  crunch = series("A", :crunch, 9.0, 50.0, [
+    (30, [8.83, 8.53, 8.38, 8.12]),
+    (35, [8.71, 8.5, 8.16, 7.87]),
+    (40, [8.66, 8.32, 7.92, 7.57]),
+  ])
 
-  var input = "batch,temperature,day,attribute,value\n"
-  input.add("A,25,0,crunch,9.0\nA,25,0,rancidity,0.8\nA,25,0,vitamin,100.3\n")
-  for (attribute, oven, values) in measured {
-    for at, value in values { input.add("A,{oven},{50 * (at + 1)},{attribute},{value}\n") }
-  }
+  rancidity = series("A", :rancidity, 0.8, 50.0, [
+    (30, [1.68, 2.55, 3.42, 4.29]),
+    (35, [2.21, 3.64, 5.07, 6.49]),
+    (40, [3.07, 5.32, 7.61, 9.9]),
+  ])
 
+  vitamin = series("A", :vitamin, 100.3, 50.0, [
+    (30, [97.46, 95.49, 92.78, 91.29]),
+    (35, [96.12, 93.5, 91.59, 87.65]),
+    (40, [96.19, 92.06, 88.05, 84.69]),
+  ])
+
+  input = to_csv(crunch + rancidity + vitamin)
   report = """
     Shelf life at 25 °C: 300 days
     Limited by: rancidity in batch A
@@ -766,51 +696,49 @@ test "boxes that go rancid in the room withhold the date, each at its own temper
   })
 }
 
-// A trial in which only crunch changes. Each box has a temperature, a day and a crunch.
-fn crunch_trial(boxes: [(F64, Int, Text)]) -> Text {
-  rows = boxes.map(((celsius, day, crunch)) => {
-    box = "A,{celsius.to_fixed(2)},{day}"
-    "{box},crunch,{crunch}\n{box},rancidity,1\n{box},vitamin,100\n"
-  })
-
-  "batch,temperature,day,attribute,value\n" + rows.join("")
-}
-
 test "crunch that heat slows gets no date, with each box at its own temperature" with scenarios {
-  var boxes: List<(F64, Int, Text)> = [(35.0, 0, "9.0")]
+  var rows = one_box("A", 35, 0.0, Values {})
   for (setting, loss) in [(35.0, 0.02), (45.0, 0.004), (55.0, 0.03)] {
     for day in 30..=180 by 30 {
-      boxes.push((setting - F64(day) / 300.0, day, (9.0 - loss * F64(day)).to_fixed(2)))
+      listed = thermometer(setting - F64(day) / 300.0)
+      rows += one_box("A", listed, F64(day), Values { crunch: shown(9.0 - loss * F64(day), 2) })
     }
   }
 
   with_tool(() => {
-    expect run_command(usual_limits, input: crunch_trial(boxes))
+    expect run_command(usual_limits, input: to_csv(rows))
       == unpredicted("crunch in batch A", "stales more slowly when it's warmer")
   })
+}
+
+// A trial that follows the Arrhenius equation, in which each box is listed at a temperature of its
+// own. `values_at` takes a box's age, in days in the room.
+fn sound_trial(values_at: fn(F64) -> Values) -> Text {
+  var rows = List<Measurement>()
+  for setting in [35.0, 40.0, 45.0] {
+    for day in (if setting == 45.0 { 21 } else { 0 })..=84 by 21 {
+      celsius = setting - F64(day) / 2100.0
+      age = F64(day) * (7200.0 * (1.0 / 298.15 - 1.0 / (celsius + 273.15))).exp()
+      rows += one_box("A", thermometer(celsius), F64(day), values_at(age))
+    }
+  }
+
+  to_csv(rows)
 }
 
 test "a sound trial keeps its date and its tables, with each box at its own temperature"
     with scenarios {
   // Crunch lasts 300 days.
-  var boxes: List<(F64, Int, Text)> = [(35.0, 0, "9.0"), (40.0, 0, "9.0")]
-  for setting in [35.0, 40.0, 45.0] {
-    for day in 21..=84 by 21 {
-      celsius = setting - F64(day) / 2100.0
-      age = F64(day) * (7200.0 * (1.0 / 298.15 - 1.0 / (celsius + 273.15))).exp()
-      boxes.push((celsius, day, (9.0 - age / 100.0).to_fixed(1)))
-    }
-  }
-
+  input = sound_trial(age => Values { crunch: shown(9.0 - age / 100.0, 1) })
   with_tool(() => {
-    input = crunch_trial(boxes)
-    expect headline(usual_limits, input)
-      == "Shelf life at 25 °C: 290 days; Limited by: crunch in batch A"
+    expect report_for(usual_limits, input).opening
+      == ["Shelf life at 25 °C: 290 days", "Limited by: crunch in batch A"]
     expect run_command(usual_limits, input: input).stdout.count("34.96 °C") == 3
 
     // The limit on a leg is the warmest box, and not the ovens' setting.
     expect run_command("{usual_limits} --journey 1@44.99", input: input).exit_code == 0
-    expect run_command("{usual_limits} --journey 1@45", input: input).exit_code == 1
+    expect run_command("{usual_limits} --journey 1@45", input: input)
+      == no_date(in_every_attribute("in batch A was never stored as warm as leg 1 {unpooled}"))
   })
 }
 
@@ -950,11 +878,9 @@ test "of two batches with their own shapes and too few temperatures, the first i
 
   with_tool(() => {
     expect run_command(usual_limits, input: with_rancidity(growing + straight + complete))
-      == CommandResult {
-        exit_code: 1,
-        stderr: "No date: rancidity in batch A was measured after day 0 at 2 temperatures, "
-          + "and needs 3 (the batch isn't pooled with others).\n",
-      }
+      == no_date([
+        "rancidity in batch A was measured after day 0 at 2 temperatures, and needs 3 {unpooled}",
+      ])
   })
 }
 
@@ -1013,17 +939,11 @@ test "batches that aren't covered go by their first row that's kept, if any is" 
 
 test "the tables have a row for each listed temperature, though an oven has several"
     with scenarios {
-  var rows = List<Measurement>()
-  for setting in [35.0, 40.0, 45.0] {
-    for day in (if setting == 45.0 { 21 } else { 0 })..=84 by 21 {
-      celsius = setting - F64(day) / 2100.0
-      listed = thermometer(celsius)
-      age = F64(day) * (7200.0 * (1.0 / 298.15 - 1.0 / (celsius + 273.15))).exp()
-      rows.push(reading("A", listed, F64(day), :crunch, shown(9.0 - age / 100.0, 1)))
-      rows.push(reading("A", listed, F64(day), :rancidity, shown(0.8 + age / 200.0, 2)))
-      rows.push(reading("A", listed, F64(day), :vitamin, shown(100.0 - age / 30.0, 1)))
-    }
-  }
+  input = sound_trial(age => Values {
+    crunch: shown(9.0 - age / 100.0, 1),
+    rancidity: shown(0.8 + age / 200.0, 2),
+    vitamin: shown(100.0 - age / 30.0, 1),
+  })
 
   report = """
     Shelf life at 25 °C: 290 days
@@ -1083,7 +1003,7 @@ test "the tables have a row for each listed temperature, though an oven has seve
     """
 
   with_tool(() => {
-    expect run_command(usual_limits, input: to_csv(rows)) == CommandResult { stdout: report }
+    expect run_command(usual_limits, input: input) == CommandResult { stdout: report }
   })
 }
 
@@ -1135,10 +1055,6 @@ test "a cereal that starts past two limits gets 0 days, by the first attribute a
 
 test "there's no date if nothing reaches its limit in 100 years" with scenarios {
   with_tool(() => {
-    expect run_command("trial.csv {usual_limits} --room -60") == CommandResult {
-      exit_code: 1,
-      stderr: "No date: nothing reaches its limit in 100 years, so check the limits and the "
-        + "measurements.\n",
-    }
+    expect run_command("trial.csv {usual_limits} --room -60") == no_date([never_reached])
   })
 }

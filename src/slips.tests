@@ -4,14 +4,14 @@ import ./assessment
 import ./testing/recipes { Recipe }
 import ./report
 import ./shape { Shape }
+import ./testing/sheets
 import ./trial { Attribute, Measurement }
 
 const example: Str = embed "../examples/oat-flakes.csv"
 
 // Types the rows into a file, and returns all that the plant is told about slips in one attribute.
 fn warnings(rows: [Measurement], attribute: Attribute) -> List<Text> {
-  lines = rows.map(r => "{r.batch},{r.temperature},{r.day},{r.attribute.name},{r.value}")
-  typed = trial.read("batch,temperature,day,attribute,value\n" + lines.join("\n"))
+  typed = trial.read(sheets.to_csv(rows))
   _ = assessment.assess(typed, attribute, 4.0, 25) catch refusal {
     reasons = report.explain(:refused([refusal]))
     return reasons.lines().filter(line => line.contains("slipped")).map(line => "{line}")

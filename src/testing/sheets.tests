@@ -2,7 +2,7 @@
 
 import ../trial { Amount, Attribute, Celsius, Degrees, Measurement }
 
-pub fn reading(
+fn reading(
   batch: Str,
   temperature: Celsius,
   day: Amount,
@@ -10,6 +10,17 @@ pub fn reading(
   value: Amount,
 ) -> Measurement {
   Measurement { line: 0, batch, temperature, day, attribute, value }
+}
+
+// What one box measured. The defaults are a fresh box's.
+pub data Values { crunch: Amount = 9.0, rancidity: Amount = 1.0, vitamin: Amount = 100.0 }
+
+pub fn one_box(batch: Str, temperature: Celsius, day: Amount, values: Values) -> List<Measurement> {
+  [
+    reading(batch, temperature, day, :crunch, values.crunch),
+    reading(batch, temperature, day, :rancidity, values.rancidity),
+    reading(batch, temperature, day, :vitamin, values.vitamin),
+  ]
 }
 
 // Returns a batch's fresh reading, and then each oven's, which were taken every `interval` days.
