@@ -1,5 +1,6 @@
 // Finds the batches and attributes that a date says nothing about.
 
+import ./max_oven { Selection }
 import ./trial { Attribute, Measurement }
 
 pub data Gap { attribute: Attribute, batch: Text }
@@ -31,19 +32,11 @@ pub spec fn are_gaps_of(found: [Gap], rows: [Measurement], listed: [Text]) -> Bo
   }
 }
 
-// Returns the gaps by attribute, and then by batch. The `listed` batches come first, and needn't
-// have any rows. Others go by their first row.
-pub fn gaps(measurements: [Measurement], listed: [Text]) -> List<Gap> {
-  claim are_gaps_of(result, measurements, listed)
+// Returns the gaps by attribute, and then in the order of the selection's batches.
+pub fn gaps(selection: Selection) -> List<Gap> {
+  claim are_gaps_of(result, selection.kept, selection.batches)
 
-  batches = batch_names(measurements, listed)
-  Attribute.all.flat_map(attribute => gaps_in(measurements, batches, attribute))
-}
-
-fn batch_names(rows: [Measurement], listed: [Text]) -> List<Text> {
-  claim every batch: Text { result.has(batch) == is_in_trial(batch, rows, listed) }
-
-  Set.of(listed + rows.map(row => row.batch)).keys()
+  Attribute.all.flat_map(attribute => gaps_in(selection.kept, selection.batches, attribute))
 }
 
 fn gaps_in(rows: [Measurement], batches: [Text], attribute: Attribute) -> List<Gap> {

@@ -58,10 +58,9 @@ fn main() -> u8 {
   }
 
   // The estimate gets just that selection, and each limit and the room from its own option.
-  claim before shelf_life.estimate(rows, given, room, batches) {
+  claim before shelf_life.estimate(readings, given, room) {
     last max_oven.select returned selected
-      and identical(rows, selected.kept)
-      and batches == selected.batches
+      and identical(readings, selected)
       and last cli.read<Options> returned asked
       and given.crunch == asked.min_crunch
       and given.rancidity == asked.max_rancidity
@@ -71,7 +70,7 @@ fn main() -> u8 {
 
   // Only that estimate's report is written, so a bad row or a refusal never comes with a date.
   claim before report.describe(described, room, ignored) {
-    last shelf_life.estimate(_, _, estimated_for, _) returned estimated
+    last shelf_life.estimate(_, _, estimated_for) returned estimated
       and identical(described, estimated)
       and room == estimated_for
       and last max_oven.select returned selected
@@ -89,7 +88,7 @@ fn main() -> u8 {
   claim before report.describe_journey(described, in_room, room, ignored) {
     last shipping.estimate returned with_journey
       and identical(described, with_journey)
-      and last shelf_life.estimate(_, _, estimated_for, _) returned estimated
+      and last shelf_life.estimate(_, _, estimated_for) returned estimated
       and identical(in_room, estimated)
       and room == estimated_for
       and last max_oven.select returned selected
@@ -124,7 +123,7 @@ fn main() -> u8 {
   }
 
   selection = max_oven.select(measurements, options.max_oven)
-  life = shelf_life.estimate(selection.kept, limits, options.room, selection.batches) catch e {
+  life = shelf_life.estimate(selection, limits, options.room) catch e {
     return refuse(e, selection.ignored)
   }
 

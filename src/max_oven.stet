@@ -7,11 +7,13 @@ import ./trial { Celsius, Measurement }
 pub data Ignored { count: Int, above: Celsius }
 
 // All that's known of a trial from here on. It has nothing that an ignored reading measured.
-pub data Selection {
-  kept: List<Measurement>,
-  batches: List<Text>,  // every batch in the file, even one with no reading that's kept
-  ignored: Ignored?,    // none if no maximum was given
+pub type Selection {
+  pub readonly kept: List<Measurement>,
+  // every batch in the file, even one with no reading that's kept
+  pub readonly batches: List<Text>,
+  pub readonly ignored: Ignored?,  // none if no maximum was given
 }
+  claim every row in @kept { @batches.has(row.batch) }
 
 spec fn is_ignored(row: Measurement, maximum: Celsius?) -> Bool {
   maximum is some(above) and row.day > 0.0 and row.temperature > above
@@ -23,6 +25,8 @@ fn is_kept(row: Measurement, maximum: Celsius?) -> Bool {
   row.day == 0.0 or row.temperature <= warmest
 }
 
+// All that `batch_names` is shown of a row. Since it can't see the value, the proof that ignored
+// values change nothing needn't look inside it.
 data Verdict { batch: Text, is_kept: Bool }
 
 fn verdicts(rows: [Measurement], maximum: Celsius?) -> List<Verdict> {

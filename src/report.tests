@@ -1,5 +1,5 @@
 import random
-import ./testing/recipes { Recipe }
+import ./testing/recipes { Recipe, all_of }
 
 expect three_figures(-0.00123456) == "-0.00123"
 expect three_figures(12345.6) == "12346"
@@ -13,7 +13,7 @@ test "a lone batch, an unclear shape and a limit that isn't reached are each poi
     + Recipe {}.readings(:rancidity, batch: name)
     + Recipe { start: 100.0, rate: -0.01 }.readings(:vitamin, batch: name)
   limits = shelf_life.Limits { crunch: 6.0, rancidity: 1.015, vitamin: 74.995 }
-  text = describe(shelf_life.estimate(measurements, limits, 25), 25)
+  text = describe(shelf_life.estimate(all_of(measurements), limits, 25), 25)
   expect text.lines().first_items(8) == [
     "Shelf life at 25 °C: 1 day",
     "Limited by: rancidity in batch A\u{fffd}[2J",
@@ -45,7 +45,7 @@ expect explain(:no_limit_reached)
 test "a long life is written in plain digits" {
   measurements = Attribute.all.flat_map(attribute => Recipe {}.readings(attribute))
   limits = shelf_life.Limits { crunch: 0.5, rancidity: 13.345, vitamin: 0.5 }
-  text = describe(shelf_life.estimate(measurements, limits, 25), 25)
+  text = describe(shelf_life.estimate(all_of(measurements), limits, 25), 25)
   expect text.starts_with("Shelf life at 25 °C: 1234 days\n")
 }
 
@@ -86,7 +86,7 @@ test "a date names just the batches with no reading after day 0, in order" (
   }
 
   limits = shelf_life.Limits { crunch: 0.5, rancidity: 4.0, vitamin: 0.5 }
-  text = describe(shelf_life.estimate(rows, limits, 25), 25)
+  text = describe(shelf_life.estimate(all_of(rows), limits, 25), 25)
   expect text.lines()[2..].join("\n").cut_text("\nDays to each limit").0 == expected
 }
 

@@ -2,7 +2,8 @@
 
 import ./assessment { Assessment, Days, Limit, Refusal }
 import ./coverage { Gap }
-import ./trial { Attribute, Celsius, Measurement }
+import ./max_oven { Selection }
+import ./trial { Attribute, Celsius }
 
 pub data Limits { crunch: Limit, rancidity: Limit, vitamin: Limit }
 
@@ -35,21 +36,15 @@ pub fn whole_days(days: Days) -> Int? {
   days.to_int()
 }
 
-// `batches` only affects the gaps. It may name a batch that has no measurements.
-pub fn estimate(
-  measurements: [Measurement],
-  limits: Limits,
-  room: Celsius,
-  batches: [Text] = [],
-) -> ShelfLife {
+pub fn estimate(selection: Selection, limits: Limits, room: Celsius) -> ShelfLife {
   // There's no date unless every attribute has a batch with three storage temperatures of its own.
   claim if succeeds {
-    every attribute: Attribute { assessment.has_three_temperatures(measurements, attribute) }
+    every attribute: Attribute { assessment.has_three_temperatures(selection.kept, attribute) }
   }
 
   // Nor is there one if the search for slipped decimal points finds any.
   claim if succeeds {
-    every attribute: Attribute { assessment.has_no_slips(measurements, attribute, room) }
+    every attribute: Attribute { assessment.has_no_slips(selection.kept, attribute, room) }
   }
 
   // Every attribute is assessed, against its own limit.
@@ -61,13 +56,13 @@ pub fn estimate(
 
   // Each is worked out from all of its own readings, for the room that was asked for.
   claim if succeeds {
-    every found in result.assessments { found.counts_each_reading_once(measurements, room) }
+    every found in result.assessments { found.counts_each_reading_once(selection.kept, room) }
   }
 
   // Each keeps the fits of every open shape, for a journey to choose among.
   claim if succeeds {
     every found in result.assessments {
-      found.keeps_every_open_fit(measurements, room) and found.reports_only_open_fits()
+      found.keeps_every_open_fit(selection.kept, room) and found.reports_only_open_fits()
     }
   }
 
@@ -97,7 +92,9 @@ pub fn estimate(
   }
 
   // The date comes with each batch and attribute that it doesn't cover, and no others.
-  claim if succeeds { coverage.are_gaps_of(result.gaps, measurements, batches) }
+  claim if succeeds {
+    coverage.are_gaps_of(result.gaps, selection.kept, selection.batches)
+  }
 
   var assessments = List<Assessment>(), refusals = List<Refusal>()
   for at, attribute in Attribute.all {
@@ -109,12 +106,12 @@ pub fn estimate(
       assessments.size == at and every done in 0..at {
         assessments[done].attribute == Attribute.all[done]
           and assessments[done].limit == limits.on(Attribute.all[done])
-          and assessment.has_three_temperatures(measurements, Attribute.all[done])
-          and assessment.has_no_slips(measurements, Attribute.all[done], room)
+          and assessment.has_three_temperatures(selection.kept, Attribute.all[done])
+          and assessment.has_no_slips(selection.kept, Attribute.all[done], room)
       }
     }
 
-    found = assessment.assess(measurements, attribute, limits.on(attribute), room) catch refusal {
+    found = assessment.assess(selection.kept, attribute, limits.on(attribute), room) catch refusal {
       refusals.push(refusal)
       continue
     }
@@ -125,5 +122,5 @@ pub fn estimate(
   if not refusals.is_empty() { fail NoDate.refused(refusals) }
   limiting = assessments.min_by(found => found.worst().cautious) else panic("none was refused")
   days = whole_days(limiting.worst().cautious) else fail NoDate.no_limit_reached
-  ShelfLife { days, limiting, assessments, gaps: coverage.gaps(measurements, batches) }
+  ShelfLife { days, limiting, assessments, gaps: coverage.gaps(selection) }
 }

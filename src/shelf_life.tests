@@ -1,4 +1,5 @@
-import ./testing/recipes { Recipe }
+import ./testing/recipes { Recipe, all_of }
+import ./trial { Measurement }
 
 const tight = Limits { crunch: 99.0, rancidity: 2.0, vitamin: 199.0 }
 
@@ -10,7 +11,7 @@ fn lasting(crunch: F64, rancidity: F64, vitamin: F64) -> List<Measurement> {
 }
 
 fn outcome(measurements: [Measurement], room: Celsius = 25) -> (Int, Attribute) {
-  life = estimate(measurements, tight, room)
+  life = estimate(all_of(measurements), tight, room)
   (life.days, life.limiting.attribute)
 }
 
@@ -42,7 +43,7 @@ test "an exact tie names the first of crunch, rancidity and vitamin" {
   )
 
   measurements = lasting(300.0, 200.0, 100.0)
-  life = estimate(each(measurements, measurements.reversed()), limits, 25)
+  life = estimate(all_of(each(measurements, measurements.reversed())), limits, 25)
   expect life.days == 0 and life.limiting.attribute == first
 }
 
@@ -73,7 +74,8 @@ expect outcome([]) fails NoDate.refused([_, _, _])
 
 test "a batch with no measurements is a gap in every attribute, and leaves the date alone" {
   rows = lasting(300.5, 200.5, 400.5)
-  life = estimate(rows, tight, 25, ["B", "A"])
+  too_hot = Recipe { temperatures: [70], days: [7.0] }.readings(:crunch, batch: "B")
+  life = estimate(max_oven.select(too_hot + rows, 55), tight, 25)
   expect life.gaps == Attribute.all.map(attribute => Gap { attribute, batch: "B" })
-  expect ShelfLife { ..life, gaps: [] } == estimate(rows, tight, 25)
+  expect ShelfLife { ..life, gaps: [] } == estimate(all_of(rows), tight, 25)
 }

@@ -4,9 +4,10 @@ part proofs/shipping
 
 import ./assessment { Assessment, Days, Refusal }
 import ./journey { Journey, Leg }
+import ./max_oven { Selection }
 import ./pooling { Group }
 import ./shelf_life { Limits, NoDate, ShelfLife }
-import ./trial { Attribute, Celsius, Measurement }
+import ./trial { Attribute, Celsius }
 
 // One fit's cautious life, if the journey ended after `leg_count` legs.
 pub data Bound { attribute: Attribute, batch: Text?, leg_count: Int, cautious: Days }

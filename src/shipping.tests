@@ -1,5 +1,5 @@
 import random
-import ./testing/recipes { Recipe, route }
+import ./testing/recipes { Recipe, all_of, route }
 import ./shape
 import ./shelf_life { Limits }
 import ./trial { Celsius, Measurement }
@@ -16,7 +16,7 @@ fn with_rancidity(readings: [Measurement]) -> List<Measurement> {
 }
 
 fn shipped(rows: [Measurement], legs: Str, room: Celsius = 25) -> ShippedLife {
-  estimate(shelf_life.estimate(rows, limits, room), route(legs))
+  estimate(shelf_life.estimate(all_of(rows), limits, room), route(legs))
 }
 
 test "each attribute has a life after each leg, and the date is rounded down" {
@@ -44,7 +44,8 @@ test "the worst batch is chosen anew, and a tie names the first" {
 
 test "a tie names the first of crunch, rancidity and vitamin" {
   rows = with_rancidity(rancidity.readings(:rancidity)).reversed()
-  in_room = shelf_life.estimate(rows, Limits { ..limits, rancidity: 9.0, vitamin: 101.0 }, 25)
+  in_room =
+    shelf_life.estimate(all_of(rows), Limits { ..limits, rancidity: 9.0, vitamin: 101.0 }, 25)
   life = estimate(in_room, route("5@45"))
   expect life.days == 0 and life.limiting.attribute == :rancidity
 }
@@ -104,7 +105,7 @@ test "each added leg gives the shortest of any fit's lives, and never a later da
   }
 
   // Noise costs a few trials their date.
-  in_room = shelf_life.estimate(rows, limits, 25) catch _ { return }
+  in_room = shelf_life.estimate(all_of(rows), limits, 25) catch _ { return }
   temperatures: [Celsius] = [-20, 25, 25.01, 30, 45, 55]
   var legs = List<Leg>(), before = in_room.days
   for _ in 0..4 {
@@ -199,7 +200,7 @@ fn any_batch(name: Str, edit rng: random.Rng) -> List<Measurement> {
 // Returns the date without a journey and with one, or none if it's refused.
 fn dates(readings: [Measurement]) -> (Int, Int)? {
   in_room = shelf_life.estimate(
-    with_rancidity(readings),
+    all_of(with_rancidity(readings)),
     Limits { ..limits, crunch: 1.0, vitamin: 1.0 },
     25,
   ) catch _ {

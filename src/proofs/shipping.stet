@@ -3,18 +3,17 @@
 part of shipping
 
 pub proof fn a_journey_never_makes_a_date_later(
-  measurements: [Measurement],
+  selection: Selection,
   limits: Limits,
   room: Celsius,
-  batches: [Text],
   journey: Journey,
 ) {
-  require shelf_life.estimate(measurements, limits, room, batches) returns _
-  require estimate(shelf_life.estimate(measurements, limits, room, batches), journey) returns _
-  claim estimate(shelf_life.estimate(measurements, limits, room, batches), journey).days
-    <= shelf_life.estimate(measurements, limits, room, batches).days
+  require shelf_life.estimate(selection, limits, room) returns _
+  require estimate(shelf_life.estimate(selection, limits, room), journey) returns _
+  claim estimate(shelf_life.estimate(selection, limits, room), journey).days
+    <= shelf_life.estimate(selection, limits, room).days
 
-  in_room = shelf_life.estimate(measurements, limits, room, batches)
+  in_room = shelf_life.estimate(selection, limits, room)
   shipped = estimate(in_room, journey)
   found = in_room.limiting
   life = found.worst()

@@ -3,6 +3,7 @@
 import random
 import ../arrhenius { Sample }
 import ../journey { Journey }
+import ../max_oven { Selection }
 import ../shape { Shape }
 import ../trial { Amount, Attribute, Celsius, Measurement }
 
@@ -70,5 +71,8 @@ pub fn Recipe.readings(
     value: if change is :exponential { sample.staleness.exp() } else { sample.staleness },
   })
 }
+
+// The readings as a run without --max-oven takes them.
+pub fn all_of(readings: [Measurement]) -> Selection { max_oven.select(readings, none) }
 
 pub fn route(text: Str) -> Journey { Journey.read(text) else panic("a test's journey is valid") }
