@@ -70,7 +70,7 @@ pub fn assess(
     every_fit_lasts(result.open_fits, limit, result.worst().cautious)
   }
 
-  temperatures = storage_temperatures(measurements, attribute)
+  temperatures = temperatures_measured_at(measurements, attribute)
   if temperatures.size < min_temperatures {
     fail Refusal { attribute, reason: :too_few_temperatures(temperatures.size) }
   }
@@ -138,7 +138,9 @@ fn life_of(group: Group, scale: Scale, limit: Limit, is_shape_clear: Bool) -> Li
   claim if succeeds { is_checked_life(result.cautious, group.fit, scale, limit) }
 
   attribute = scale.attribute
-  if objection(group.fit) is some(reason) { fail Refusal { attribute, batch: group.batch, reason } }
+  if reason_not_to_extrapolate(group.fit) is some(reason) {
+    fail Refusal { attribute, batch: group.batch, reason }
+  }
 
   stale = scale.staleness(limit)
   cautious = group.fit.cautious_days(stale)
@@ -150,7 +152,7 @@ fn life_of(group: Group, scale: Scale, limit: Limit, is_shape_clear: Bool) -> Li
 }
 
 // Returns why a fit can't be extrapolated, if it can't.
-fn objection(fit: arrhenius.Fit) -> Reason? {
+fn reason_not_to_extrapolate(fit: arrhenius.Fit) -> Reason? {
   claim if result is none { can_be_extrapolated(fit) }
 
   temperatures = arrhenius.storage_temperatures(fit.samples).size
@@ -159,7 +161,7 @@ fn objection(fit: arrhenius.Fit) -> Reason? {
   if cross_checks.is_slowed_by_heat(fit) { :slowed_by_heat } else { none }
 }
 
-fn storage_temperatures(measurements: [Measurement], attribute: Attribute) -> List<Celsius> {
+fn temperatures_measured_at(measurements: [Measurement], attribute: Attribute) -> List<Celsius> {
   claim every at in 0..result.size {
     every earlier in 0..at { result[earlier] != result[at] }
   }
@@ -181,7 +183,7 @@ fn has_batch_at_three_temperatures(measurements: [Measurement], attribute: Attri
   claim if result { has_three_temperatures(measurements, attribute) }
 
   for _, rows in measurements.group_by(row => row.batch) {
-    temperatures = storage_temperatures(rows, attribute)
+    temperatures = temperatures_measured_at(rows, attribute)
     if temperatures.size >= min_temperatures {
       prove temperatures[0] != temperatures[1]
         and temperatures[0] != temperatures[2]

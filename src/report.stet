@@ -227,8 +227,10 @@ fn subject(attribute: Attribute, batch: Text?) -> Text {
 
 pub fn explain(no_date: NoDate, ignored: Ignored? = none) -> Text {
   reasons = match no_date {
-    :refused(refusals) =>
-      refusals.flat_map(refusal => objections(refusal)).map(why => "No date: {why}.").join("\n")
+    :refused(refusals) => refusals
+      .flat_map(refusal => reasons_in_words(refusal))
+      .map(why => "No date: {why}.")
+      .join("\n")
     :no_limit_reached =>
       "No date: nothing reaches its limit in 100 years, so check the limits and the measurements."
   }
@@ -240,7 +242,7 @@ fn slip(row: Measurement) -> Text {
   "line {row.line}: {subject(row.attribute, row.batch)} looks like a slipped decimal point"
 }
 
-fn objections(refusal: Refusal) -> List<Text> {
+fn reasons_in_words(refusal: Refusal) -> List<Text> {
   problem = match refusal.reason {
     :too_few_temperatures(count) =>
       "was measured after day 0 at {count.with_noun("temperature", "temperatures")}, and needs 3"

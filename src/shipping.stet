@@ -88,7 +88,7 @@ fn attribute_bounds(found: Assessment, legs: [Leg]) -> List<Bound> {
 
 // Names the first fit with a leg that's warmer than all of its stored boxes, and its first such
 // leg.
-fn objection(found: Assessment, legs: [Leg]) -> Refusal? {
+fn first_leg_too_warm(found: Assessment, legs: [Leg]) -> Refusal? {
   claim (result is none) == was_stored_as_warm(found, legs)
 
   for open in found.open_fits {
@@ -135,7 +135,7 @@ pub fn estimate(in_room: ShelfLife, journey: Journey) -> ShippedLife {
       and any bound in result.bounds { identical(bound, result.limiting) }
   }
 
-  refusals = in_room.assessments.filter_map(found => objection(found, journey.legs))
+  refusals = in_room.assessments.filter_map(found => first_leg_too_warm(found, journey.legs))
   if not refusals.is_empty() { fail NoDate.refused(refusals) }
 
   // A leg can only shorten a life, but each search has its own rounding. Taking the least over the
