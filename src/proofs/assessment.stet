@@ -66,7 +66,6 @@ proof fn joining_keeps_the_bounds(found: Assessment, cohorts: [Cohort], outlooks
     }
   } by {
     lives_are_of_open_fits(outlook, cohorts[at])
-    open_fits_are_joined(cohorts, at)
   }
 
   prove every at, cohort in cohorts {
@@ -77,16 +76,6 @@ proof fn joining_keeps_the_bounds(found: Assessment, cohorts: [Cohort], outlooks
     }
   } by {
     open_fits_outlast_a_life(outlooks[at], cohort, found.limit)
-    prove every life in outlooks[at].lives {
-      any joined in found.lives { identical(joined, life) }
-    }
-  }
-}
-
-proof fn open_fits_are_joined(cohorts: [Cohort], at: Int) {
-  require 0 <= at < cohorts.size
-  claim every own in shape.fits_of(cohorts[at]) {
-    any open in shape.fits_in(cohorts) { identical(open, own) }
   }
 }
 

@@ -47,8 +47,6 @@ proof fn batches_add_up(
     prove every at, entry in groups.entry_list() {
       batches[at].rows.count_of(counted)
         == entry.value.sum(row => copies_in(row, attribute, counted))
-    } by {
-      count_by_rows(entry.value, attribute, counted)
     }
   }
 }
@@ -88,7 +86,5 @@ proof fn has_every_reading(model: Model, readings: Readings, rows: [Measurement]
 
   prove every series in readings.batches {
     identical(samples_of(series.rows, scale), batch_samples(rows, series.batch, scale))
-  } by {
-    filtering_first_changes_nothing(rows.filter(row => row.batch == series.batch), scale)
   }
 }

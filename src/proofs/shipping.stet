@@ -24,9 +24,7 @@ pub proof fn a_journey_never_makes_a_date_later(
     cautious: life.cautious,
   }
 
-  prove found.has_checked_lives() and found.reports_only_open_fits()
   prove bound.is_of(life.group, found.attribute, life.scale.staleness(found.limit), [])
-  prove bound.is_from(found, [])
   bound_is_kept(bound, found, [], journey.legs, shipped.bounds)
   rounding_keeps_order(shipped.days, life.cautious, in_room.days)
 }
