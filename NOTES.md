@@ -23,7 +23,6 @@ These are the ones that neither SPEC.md nor README.md gives.
 - Columns may come in any order. Other columns, blank rows and spaces around a cell are ignored. Case is ignored in column and attribute names, but not in batch names.
 - Temperatures in the file are rounded to 0.01 °C, and must be from -100 to 200. Days and values may have fractions, and must be 0 or from 1e-30 to 1e30.
 - A quoted cell may have several lines. But if two lines of a row each have four commas, as a reading does, the run stops, since stray quotes may have joined rows.
-- The limits have to be given on each run.
 - A leg's days are written in digits alone, so `+7`, `7.0` and `1e1` are refused. Its temperature, like the room's, is refused if it needs more than two decimal places.
 - `--max-oven` is compared with a reading's temperature after that's rounded to 0.01 °C, so 45.004 isn't above 45. It may be below the room's, and then it ignores boxes that were kept in the room too.
 
